@@ -78,3 +78,15 @@ pub proof fn appears_once(gluing: Gluing, a: Point, b: Point) {
 pub fn Gluing.along(self, from: Square, direction: Direction, steps: Int) -> Square {
   @fold(from.point().toward(direction, steps))
 }
+
+// Whether two squares share an edge. That edge may be part of a seam.
+pub fn Gluing.are_beside(self, a: Square, b: Square) -> Bool {
+  @along(a, :up, 1) == b
+    or @along(a, :down, 1) == b
+    or @along(a, :left, 1) == b
+    or @along(a, :right, 1) == b
+}
+
+pub proof fn beside_is_mutual(gluing: Gluing, a: Square, b: Square) {
+  claim gluing.are_beside(a, b) == gluing.are_beside(b, a)
+}

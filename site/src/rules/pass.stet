@@ -1,0 +1,95 @@
+// What happens to a ball that's kicked. A shot is just a pass that goes between the coats.
+import ./field { Direction, Point, Square }
+import ./goal
+import ./position { Position }
+import ./teams { Child }
+
+pub const longest_pass = 12
+
+pub type Length = Int where 1 <= it <= longest_pass
+pub type Ending = received(Child) | intercepted(Child) | scored | hit_coat | ran_out
+
+// `position` is where everyone stood when the ball was kicked.
+pub data Pass { position: Position, direction: Direction, length: Length, ending: Ending }
+
+// Whether a child would cut out a ball on this square.
+fn intercepts(position: Position, child: Child, square: Square) -> Bool {
+  own = position.square_of(child)
+  child.team == position.defenders() and (own == square or position.gluing.are_beside(own, square))
+}
+
+// What would stop a ball on this square. A defender beats a teammate to it.
+pub fn obstacle(position: Position, square: Square) -> Ending? {
+  if Child.all.first_where(child => intercepts(position, child, square)) is some(defender) {
+    return :intercepted(defender)
+  }
+
+  if position.child_on(square) is some(teammate) { return :received(teammate) }
+  if goal.is_between_coats(square) { return :scored }
+  if goal.is_coat(square) { :hit_coat } else { none }
+}
+
+pub fn kick(position: Position, direction: Direction) -> Pass {
+  claim result.position == position and result.direction == direction
+
+  // The ball rolls until the first thing that stops it, or else as far as it can.
+  claim every steps in 1..result.length { obstacle(position, result.square_at(steps)) is none }
+  claim match obstacle(position, result.last_square()) {
+    some(ending) => result.ending == ending
+    none => result.ending == :ran_out and result.length == longest_pass
+  }
+
+  for length in 1..=longest_pass {
+    square = position.gluing.along(position.ball(), direction, length)
+    if obstacle(position, square) is some(ending) {
+      return Pass { position, direction, length, ending }
+    }
+  }
+
+  Pass { position, direction, length: longest_pass, ending: :ran_out }
+}
+
+// A ball never gets past a defender, or to a teammate or the goal from beside one.
+pub proof fn never_slips_by(position: Position, direction: Direction, child: Child, steps: Length) {
+  spec pass = kick(position, direction)
+  spec (ball, own) = (pass.square_at(steps), position.square_of(child))
+
+  require child.team != position.holder.team and steps <= pass.length
+  require ball == own or position.gluing.are_beside(ball, own)
+
+  claim steps == pass.length and pass.ending is :intercepted(_)
+
+  field.beside_is_mutual(position.gluing, ball, own)
+  prove intercepts(position, child, ball)
+  prove obstacle(position, ball) is some(:intercepted(_))
+}
+
+// The eight passes that the child with the ball could make.
+pub fn choices(position: Position) -> List<Pass> {
+  Direction.all.map(direction => kick(position, direction))
+}
+
+// The directions in which a kick would score.
+pub fn shots(position: Position) -> List<Direction> {
+  claim every direction: Direction {
+    result.has(direction) == (kick(position, direction).ending == :scored)
+  }
+
+  Direction.all.filter(direction => kick(position, direction).ending == :scored)
+}
+
+pub fn Pass.square_at(self, steps: Int) -> Square {
+  @position.gluing.along(@position.ball(), @direction, steps)
+}
+
+pub fn Pass.last_square(self) -> Square { @square_at(@length) }
+
+pub fn Pass.point_at(self, steps: Int) -> Point {
+  @position.ball().point().toward(@direction, steps)
+}
+
+// A ball that leaves by a corner crosses two seams at once.
+pub fn Pass.seams(self) -> Int {
+  tile = @point_at(@length).tile()
+  tile.column.abs() + tile.row.abs()
+}
