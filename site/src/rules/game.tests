@@ -1,0 +1,63 @@
+import ./helpers { arrange, at }
+
+// Fern can score to the left, lose the ball to the right, or pass down to Gus.
+fn sample() -> Game {
+  reds = [at(1, 2), at(1, 5), at(9, 0)]
+  Game.starting_at(arrange(:plain, reds, [at(4, 3), at(4, 0), at(4, 5)]))
+}
+
+fn Game.take_turn(edit self, direction: Direction) {
+  @play(:run(Run { child: :jo, dx: -1, dy: 0 }))
+  @play(:kick(direction))
+}
+
+test "a turn is one run and one kick, and then the defenders place one child" {
+  var game = sample()
+  (attacker, defender) = (Run { child: :jo, dx: 1, dy: 0 }, Run { child: :pip, dx: -1, dy: 0 })
+  expect not game.allows(:kick(:down)) and not game.allows(:run(defender))
+  game.play(:run(attacker))
+  expect not game.allows(:run(attacker))
+  game.play(:kick(:down))
+  expect game.position.holder == :gus and game.team_to_move() == :blue
+  expect not game.allows(:run(attacker)) and not game.allows(:take_back)
+  game.play(:run(defender))
+  expect game.phase == :running and game.kicks_left() == 3
+}
+
+test "a run can be taken back until the kick" {
+  var game = sample()
+  game.play(:run(Run { child: :jo, dx: 1, dy: 0 }))
+  game.play(:take_back)
+  expect game == sample()
+}
+
+test "an interception ends the attack, and the other team has the next" {
+  var game = sample()
+  game.take_turn(:right)
+  expect game.phase == :attack_over and game.goals.is_empty()
+  game.play(:play_on)
+  expect game.team_to_move() == :blue and game.kicks_left() == 4
+}
+
+test "an attack ends with its fourth kick, even if that finds a teammate" {
+  var game = sample()
+  for _ in 0..4 {
+    expect game.phase == :running
+    game.take_turn(:down)
+    game.play(:stand_firm)
+  }
+
+  expect game.phase == :attack_over
+}
+
+test "a goal counts for the kicker's team, and the third ends the match" {
+  var game = sample()
+  for goals in 1..=3 {
+    game = Game { ..sample(), goals: game.goals }
+    game.take_turn(:left)
+    expect (game.score(:red), game.score(:blue)) == (goals, 0)
+    expect game.allows(:play_on) == (goals < 3)
+  }
+
+  expect game.winner() == :red
+}

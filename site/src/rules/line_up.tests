@@ -1,0 +1,8 @@
+import ./pass { shots }
+
+test "the teams take turns to attack, and nobody can score with the first kick" {
+  attack = each(0..7)
+  position = for_attack(each(Gluing.all), attack)
+  expect position.attackers() == if attack % 2 == 0 { :red } else { :blue }
+  expect shots(position).is_empty()
+}
