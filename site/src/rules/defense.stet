@@ -1,0 +1,76 @@
+// How the page places its defenders.
+import ./field { Direction, Square }
+import ./goal
+import ./pass { kick, longest_pass, obstacle, shots }
+import ./position { Position, Run }
+
+// No defender can get between the goal and a child who stands right in front of the box.
+const cost_of_point_blank = 15
+
+// Returns none to leave everyone where they are. Each placement is judged by playing out every kick
+// to its end, so a wrapped shot counts for exactly as much as a direct one.
+pub fn place_defender(position: Position) -> Run? {
+  spec shots_left = shots(placed(position, result)).size
+  claim if result is some(run) { is_defender_run(position, run) }
+
+  // Neither standing firm nor any other run would leave fewer shots.
+  claim shots_left <= shots(position).size
+  claim every run: Run {
+    if is_defender_run(position, run) { shots_left <= shots(position.after(run)).size }
+  }
+
+  var best: Run? = none, least = danger(position)
+  runs = position.runs(position.defenders())
+  for i, run in runs {
+    invariant least.0 == shots(placed(position, best)).size
+    invariant every tried in runs[..i] { least.0 <= shots(position.after(tried)).size }
+
+    risk = danger(position.after(run))
+    if risk < least {
+      best = run
+      least = risk
+    }
+  }
+
+  best
+}
+
+// The page never lets in a goal that one of its defenders could have prevented.
+pub proof fn saves_what_it_can(position: Position, save: Run, direction: Direction) {
+  require is_defender_run(position, save) and shots(position.after(save)).is_empty()
+  claim kick(placed(position, place_defender(position)), direction).ending != :scored
+}
+
+spec fn is_defender_run(position: Position, run: Run) -> Bool {
+  run.child.team == position.defenders() and position.allows(run)
+}
+
+spec fn placed(position: Position, choice: Run?) -> Position {
+  if choice is some(run) and position.allows(run) { position.after(run) } else { position }
+}
+
+// Open shots matter most, and the rest only breaks ties.
+fn danger(position: Position) -> (Int, Int) { (shots(position).size, exposure(position)) }
+
+// How much of the field has a clear line to the goal, which is what the next pass could use.
+fn exposure(position: Position) -> Int {
+  var total = 0
+  for y in goal.top_coat + 1..goal.bottom_coat {
+    for direction in Direction.all {
+      length = clear_length(position, Square { x: goal.column, y }, direction)
+      total += length
+      if direction.dy == 0 and length >= 2 { total += cost_of_point_blank }
+    }
+  }
+
+  total
+}
+
+fn clear_length(position: Position, from: Square, direction: Direction) -> Int {
+  for steps in 1..=longest_pass {
+    found = obstacle(position, position.gluing.along(from, direction, steps))
+    if found is some(ending) and ending is not :received(_) { return steps - 1 }
+  }
+
+  longest_pass
+}
