@@ -1,0 +1,20 @@
+fieldset { display: grid; gap: 0.5rem; margin: 0; padding: 0; border: 0 }
+legend { margin-bottom: 0.5rem; padding: 0; font-weight: 700 }
+
+.gluings { display: grid; grid-template-columns: 1fr 1fr; gap: 0.5rem }
+
+.gluing {
+  display: grid;
+  justify-items: center;
+  justify-content: center;
+  padding: 0.4rem;
+  border: 2px solid var(--rule);
+  border-radius: var(--radius);
+  font-weight: 600;
+}
+
+.gluing[aria-pressed="true"] { border-color: var(--ink); background: #fff }
+.gluing svg { --seam-scale: 6.5; width: 5.2rem; height: auto }
+.gluing rect { fill: #2f7443 }
+
+.summary { min-height: 3lh; color: var(--muted-foreground) }
