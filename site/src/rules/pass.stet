@@ -93,3 +93,5 @@ pub fn Pass.seams(self) -> Int {
   tile = @point_at(@length).tile()
   tile.column.abs() + tile.row.abs()
 }
+
+pub fn Pass.is_on_target(self) -> Bool { @ending is :received(_) | :scored }
