@@ -44,7 +44,25 @@ main {
   background: var(--paper);
 }
 
+h1 { margin: 0; font-size: 1.9rem; line-height: 1.05 }
+h1.compact { font-size: 1.1rem }
+
+.panel footer { display: flex; justify-content: space-between; margin-top: auto }
+
+.caption { position: absolute; inset: auto 1rem 1.25rem; display: grid; justify-items: center; pointer-events: none }
+
+.caption p {
+  margin: 0;
+  padding: 0.5em 1.1em;
+  border-radius: 1.3em;
+  background: #0a1d1fe6;
+  color: #fff;
+  font-size: clamp(0.8rem, 2cqw, 1.1rem);
+  text-align: center;
+}
+
 @media (max-width: 52rem) {
   main { grid-template: auto 1fr / minmax(0, 1fr); height: auto; min-height: 100dvh }
   .frame { --squares-across: 13; --squares-down: 9; position: sticky; top: 0; z-index: 1; height: min(88vw, 50dvh) }
+  .caption { inset: auto 0.25rem 0.3rem }
 }

@@ -1,4 +1,8 @@
 import test_tabs { css, open_tab }
+import ./steps {
+  caption, choose, click_square, heading, hover_square, run_to, score_with_jo, scores, stands_on,
+  start_with_friend,
+}
 
 with test_tabs
 
@@ -15,4 +19,59 @@ test "six children are drawn once, and the copies are flipped as the chosen glui
   for transform in [right, below] {
     expect tab.count(css("use[href='#children'][transform='{transform}']")) == 1
   }
+}
+
+test "a turn is played by clicking on the field or on its copies" {
+  tab = start_with_friend("Klein bottle")
+  expect heading(tab) == "Reds: move a child"
+
+  // Jo is on (9, 1), so her upside-down copy to the left is on (-2, 5).
+  click_square(tab, -2, 5)
+  click_square(tab, -1, 3)
+  expect stands_on(tab, "jo", 10, 3) and heading(tab) == "Reds: kick the ball"
+  hover_square(tab, 3, 3)
+  expect caption(tab) == "This kick is intercepted by Lina."
+  hover_square(tab, 10, 3)
+  expect caption(tab) == "This kick crosses 1 seam and reaches Jo."
+  click_square(tab, 10, 3)
+  expect heading(tab) == "Blues: place a defender" and tab.is_visible("3 kicks left")
+}
+
+test "a click that can't be a move is explained, and moves nobody" {
+  tab = start_with_friend("Doughnut")
+  click_square(tab, 3, 0)
+  expect caption(tab) == "Pick a child first."
+  tab.click("Gus")
+  for (x, y, why) in [
+    (1, 3, "Fern has the ball, and can't run with it."),
+    (4, 3, "Lina is on the other team."),
+    (5, 5, "No goal-hanging! Nobody may stand in the box."),
+    (8, 1, "That's too far for Gus."),
+  ] {
+    click_square(tab, x, y)
+    expect caption(tab) == why and stands_on(tab, "gus", 2, 5)
+  }
+}
+
+test "a run can be undone" {
+  tab = start_with_friend("Doughnut")
+  run_to(tab, "Gus", 1, 5)
+  expect stands_on(tab, "gus", 1, 5)
+  choose(tab, "Undo run")
+  expect stands_on(tab, "gus", 2, 5) and heading(tab) == "Reds: move a child"
+}
+
+test "an interception hands the attack over" {
+  tab = start_with_friend("Doughnut")
+  run_to(tab, "Gus", 1, 5)
+  choose(tab, "Kick right: cut out")
+  expect heading(tab) == "Lina intercepts" and scores(tab) == ["0", "0"]
+  choose(tab, "Play on")
+  expect heading(tab) == "Blues: move a child" and tab.is_visible("4 kicks left")
+}
+
+test "a goal goes on the scoreboard" {
+  tab = start_with_friend("Klein bottle")
+  score_with_jo(tab)
+  expect heading(tab) == "Jo scores!" and scores(tab) == ["1", "0"]
 }

@@ -1,0 +1,101 @@
+// What the page says about the match.
+import ./intent { Intent, Mistake }
+import ./rules/game { Game }
+import ./rules/pass { Pass, choices, kick, shots }
+import ./rules/position { Position, Run, longest_run }
+
+pub fn headline(game: Game) -> Text {
+  if game.winner() is some(team) {
+    return "{team.label} win {game.score(team)}–{game.score(team.other())}!"
+  }
+
+  match game.phase {
+    :running => "{game.position.attackers().label}: move a child"
+    :kicking(_) => "{game.position.attackers().label}: kick the ball"
+    :defending => "{game.position.defenders().label}: place a defender"
+    :attack_over => verdict(game.passes.last() else return "")
+  }
+}
+
+fn verdict(pass: Pass) -> Text {
+  match pass.ending {
+    :scored => "{pass.position.holder.label} scores!"
+    :intercepted(defender) => "{defender.label} intercepts"
+    :hit_coat => "It hit a coat"
+    :ran_out => "Nobody there"
+    :received(_) => "Out of kicks"
+  }
+}
+
+pub fn advice(game: Game) -> Text {
+  holder = game.position.holder.label
+  open = shots(game.position).size
+  match game.phase {
+    :running if open > 0 => "{holder} has a shot! Move a teammate, and keep them out of its way."
+    :kicking(_) if open > 0 => "{holder} can score. Kick along a gold line."
+    :running | :kicking(_) if game.kicks_left() == 1 =>
+      "This is the last kick, and {holder} has no shot as things stand."
+    :running => "Pick a teammate of {holder}'s, and run to where a pass can find them."
+    :kicking(_) => "Aim at a teammate, or at any copy of one."
+    :defending if open > 0 =>
+      "{holder} has {open.with_noun("shot", "shots")}. Get a defender on or beside each gold line."
+    :defending => "{holder} has no shot yet. Get ready for the next pass, or stand firm."
+    :attack_over if game.winner() is not none => "Fetch your coats, or try another gluing."
+    :attack_over => "It's the {game.position.defenders().label}' turn to attack."
+  }
+}
+
+// Says what would come of the move that's being pointed at.
+pub fn forecast(position: Position, intent: Intent) -> Text {
+  match intent {
+    :pick(child) => "{child.label} can run up to {longest_run} steps."
+    :run(run) if run.child.team == position.attackers() => attacking_forecast(position, run)
+    :run(run) =>
+      "With {run.child.label} here, {position.holder.label} has {shot_count(position.after(run))}."
+    :kick(direction) => pass_forecast(kick(position, direction))
+    :mistake(mistake) => explanation(mistake)
+  }
+}
+
+fn attacking_forecast(position: Position, run: Run) -> Text {
+  after = position.after(run)
+  if not choices(after).any(pass => pass.ending == :received(run.child)) {
+    return "No pass can reach {run.child.label} here."
+  }
+
+  "{run.child.label} can take a pass here, and would have {shot_count(after.held_by(run.child))}."
+}
+
+fn shot_count(position: Position) -> Text {
+  count = shots(position).size
+  if count == 0 { "no shot" } else { count.with_noun("shot", "shots") }
+}
+
+fn pass_forecast(pass: Pass) -> Text {
+  route = if pass.seams() == 0 {
+    ""
+  } else {
+    " crosses {pass.seams().with_noun("seam", "seams")} and"
+  }
+
+  ending = match pass.ending {
+    :received(child) if child == pass.position.holder => "comes back to {child.label}"
+    :received(child) => "reaches {child.label}"
+    :intercepted(child) => "is intercepted by {child.label}"
+    :scored => "goes between the coats"
+    :hit_coat => "hits a coat"
+    :ran_out => "reaches nobody"
+  }
+
+  "This kick{route} {ending}."
+}
+
+fn explanation(mistake: Mistake) -> Text {
+  match mistake {
+    :has_ball(child) => "{child.label} has the ball, and can't run with it."
+    :wrong_team(child) => "{child.label} is on the other team."
+    :nobody_picked => "Pick a child first."
+    :in_box => "No goal-hanging! Nobody may stand in the box."
+    :too_far(child) => "That's too far for {child.label}."
+  }
+}

@@ -1,0 +1,116 @@
+// The score, and the buttons for the move that's due.
+import icons { Icon }
+import ./commentary
+import ./pointing
+import ./rules/field { Direction }
+import ./rules/game { goals_to_win, kicks_per_attack }
+import ./rules/pass { Ending, Pass, choices }
+import ./rules/teams { Team }
+import ./session
+
+pub view MatchPanel() {
+  <Scoreboard/>
+  <div class="status-text" role="status">
+    <h2>{commentary.headline(session.game)}</h2>
+    <p>{commentary.advice(session.game)}</p>
+  </div>
+  <div class="controls" tabindex="-1"><Controls/></div>
+}
+
+view Scoreboard() {
+  <div class="scoreboard">
+    <Score team={:red}/>
+    <div class="kicks">
+      <div>
+        for i in 0..kicks_per_attack { <i class.spent={i >= session.game.kicks_left()}></i> }
+      </div>
+      <span>"{session.game.kicks_left().with_noun("kick", "kicks")} left"</span>
+      <small>"First to {goals_to_win}"</small>
+    </div>
+    <Score team={:blue}/>
+  </div>
+}
+
+view Score(team: Team) {
+  <div class="score {team.name}">
+    <span>{team.label}</span>
+    <b>{session.game.score(team)}</b>
+  </div>
+}
+
+view Controls() {
+  match session.game.phase {
+    :running => <Runners team={session.game.position.attackers()}/>
+    :kicking(_) => {
+      <div class="compass">
+        for pass in choices(session.game.position) key pass.direction { <KickButton pass={pass}/> }
+        <button
+          class="ghost undo"
+          disabled={not session.awaits_person}
+          on.click={session.play(:take_back)}
+        >
+          <Icon name={icons.undo_2}/>
+          "Undo run"
+        </button>
+      </div>
+    }
+    :defending => {
+      <Runners team={session.game.position.defenders()}/>
+      <button disabled={not session.awaits_person} on.click={session.play(:stand_firm)}>
+        "Stand firm"
+      </button>
+    }
+    :attack_over => {
+      if session.game.winner() is none {
+        <button class="primary" autofocus on.click={session.play(:play_on)}>"Play on"</button>
+      } else {
+        <button class="primary" autofocus on.click={session.set_up()}>"Play again"</button>
+      }
+    }
+  }
+}
+
+view Runners(team: Team) {
+  <div class="runners">
+    for child in team.children() if child != session.game.position.holder {
+      <button
+        aria-pressed={pointing.picked == child}
+        disabled={not session.awaits_person}
+        on.click={pointing.pick(child)}
+      >
+        {child.label}
+      </button>
+    }
+  </div>
+}
+
+view KickButton(pass: Pass) {
+  <button
+    class.on-target={pass.is_on_target()}
+    class.scores={pass.ending == :scored}
+    aria-label="Kick {pass.direction.name.replace("_", " ")}: {outcome(pass.ending)}"
+    disabled={not session.awaits_person}
+    on.pointerenter={pointing.point_at(pass.point_at(1))}
+    on.pointerleave={pointing.point_at(none)}
+    on.focus={pointing.point_at(pass.point_at(1))}
+    on.click={
+      pointing.point_at(none)
+      session.play(:kick(pass.direction))
+    }
+  >
+    <span style.rotate="{degrees(pass.direction)}deg"><Icon name={icons.arrow_right}/></span>
+    {outcome(pass.ending)}
+  </button>
+}
+
+fn degrees(direction: Direction) -> F64 { F64(direction.dy).atan2(F64(direction.dx)).to_degrees() }
+
+fn outcome(ending: Ending) -> Text {
+  match ending {
+    :received(child) => "to {child.label}"
+    :intercepted(_) => "cut out"
+    :scored => "goal!"
+    :hit_coat => "coat"
+    :ran_out => "nobody"
+  }
+}

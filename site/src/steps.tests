@@ -1,0 +1,57 @@
+// The steps that page tests share.
+import test_tabs { BrowserTab, css, open_tab, wait }
+
+pub fn start_with_friend(gluing: Str) -> BrowserTab {
+  tab = open_tab("/")
+  tab.click(gluing)
+  tab.click("Kick off")
+  tab
+}
+
+// The middle of a square, in the frame's pixels. A square outside 0..11 and 0..7 is in one of the
+// copies.
+pub fn pixels(tab: BrowserTab, x: Int, y: Int) -> (F64, F64) {
+  plane = tab.bounding_box(css(".plane"))
+  size = plane.width / 33.0
+  (plane.x + (F64(x) + 11.5) * size, plane.y + (F64(y) + 7.5) * size)
+}
+
+pub fn hover_square(tab: BrowserTab, x: Int, y: Int) {
+  (left, top) = pixels(tab, x, y)
+  tab.point_at(css(".frame"), left, top)
+}
+
+pub fn click_square(tab: BrowserTab, x: Int, y: Int) {
+  hover_square(tab, x, y)
+  tab.pointer_down()
+  tab.pointer_up()
+  wait(2s)
+}
+
+pub fn run_to(tab: BrowserTab, child: Str, x: Int, y: Int) {
+  tab.click(child)
+  click_square(tab, x, y)
+}
+
+pub fn choose(tab: BrowserTab, button: Str) {
+  tab.click(button)
+  wait(2s)
+}
+
+pub fn stands_on(tab: BrowserTab, child: Str, x: Int, y: Int) -> Bool {
+  transform = tab.attribute(css("#children .{child}"), "transform") else return false
+  transform.starts_with("translate({x}.50 {y}.50)")
+}
+
+pub fn heading(tab: BrowserTab) -> Text { tab.texts(css(".status-text h2")).join("") }
+pub fn caption(tab: BrowserTab) -> Text { tab.texts(css(".caption p")).join("") }
+pub fn scores(tab: BrowserTab) -> List<Text> { tab.texts(css(".score b")) }
+
+// On the Klein bottle, Fern passes left over the seam to Jo, who shoots back over two seams.
+pub fn score_with_jo(tab: BrowserTab) {
+  run_to(tab, "Jo", 10, 3)
+  choose(tab, "Kick left: to Jo")
+  choose(tab, "Stand firm")
+  run_to(tab, "Gus", 3, 5)
+  choose(tab, "Kick up right: goal!")
+}
