@@ -1,7 +1,7 @@
 // What the page says about the match.
 import ./intent { Intent, Mistake }
 import ./rules/game { Game }
-import ./rules/pass { Pass, choices, kick, shots }
+import ./rules/pass { Pass, kick, pass_to, shots }
 import ./rules/position { Position, Run, longest_run }
 
 pub fn headline(game: Game) -> Text {
@@ -59,9 +59,7 @@ pub fn forecast(position: Position, intent: Intent) -> Text {
 
 fn attacking_forecast(position: Position, run: Run) -> Text {
   after = position.after(run)
-  if not choices(after).any(pass => pass.ending == :received(run.child)) {
-    return "No pass can reach {run.child.label} here."
-  }
+  if pass_to(after, run.child) is none { return "No pass can reach {run.child.label} here." }
 
   "{run.child.label} can take a pass here, and would have {shot_count(after.held_by(run.child))}."
 }

@@ -1,9 +1,9 @@
 // The true field with its copies round it.
+import ./chalk { PassMarks, Reach, RunMarks }
 import ./commentary
-import ./drawing/copies { Repeated, Veil }
+import ./drawing/copies { Plane }
 import ./drawing/figures { Ball, Figure }
 import ./drawing/plane { Spot, middle_of }
-import ./drawing/scenery { Ground, Seams }
 import ./pointing
 import ./rules/field { Gluing, Point, height, width }
 import ./rules/line_up
@@ -12,27 +12,41 @@ import ./rules/teams { Child }
 import ./session
 
 pub view MatchStage() {
+  // Not every browser's click says whether a finger made it, but the event before it does.
+  var is_touch = false
+
+  game = session.game
+
   <Plane
-    position={session.game.position}
+    gluing={game.position.gluing}
     on.pointermove={if not event.touch { pointing.point_at(point_under(event)) }}
     on.pointerleave={if not event.touch { pointing.point_at(none) }}
+    on.pointerup={@is_touch = event.touch}
     on.click={
-      if event.touch {
-        pointing.tap(point_under(event))
-      } else {
-        pointing.click(point_under(event))
+      point = point_under(event)
+      if @is_touch { pointing.tap(point) } else { pointing.click(point) }
+    }
+  >
+    view marks() {
+      <Reach position={game.position}/>
+      if session.awaits_person and game.phase is not :kicking(_) {
+        <RunMarks game={game} picked={pointing.picked} preview={pointing.preview}/>
       }
     }
-  />
-  <div class="caption" aria-live="polite">
-    if pointing.preview is some(intent) {
-      <p>{commentary.forecast(session.game.position, intent)}</p>
+    view lines() {
+      if game.phase != :attack_over { <PassMarks game={game} preview={pointing.preview}/> }
     }
+    view players() { <Players position={game.position}/> }
+  </Plane>
+  <div class="caption" aria-live="polite">
+    if pointing.preview is some(intent) { <p>{commentary.forecast(game.position, intent)}</p> }
   </div>
 }
 
 pub view SetupStage(gluing: Gluing) {
-  <Plane position={line_up.for_attack(gluing, 0)}/>
+  <Plane gluing={gluing}>
+    view players() { <Players position={line_up.for_attack(gluing, 0)}/> }
+  </Plane>
 }
 
 fn point_under(event: PointerEvent) -> Point {
@@ -41,17 +55,9 @@ fn point_under(event: PointerEvent) -> Point {
   Spot { x, y }.point()
 }
 
-view Plane(position: Position, ...svg) {
-  gluing = position.gluing
-  <svg class="plane" viewBox="{-width} {-height} {3 * width} {3 * height}" aria-hidden="true" ...>
-    <Repeated id="ground" gluing={gluing}><Ground/></Repeated>
-    <Repeated id="children" gluing={gluing}>
-      for child in Child.all {
-        <Figure child={child} spot={middle_of(position.square_of(child).point())}/>
-      }
-      <Ball spot={middle_of(position.ball().point()) + Spot { x: 0.26, y: 0.28 }}/>
-    </Repeated>
-    <Veil/>
-    <Seams gluing={gluing}/>
-  </svg>
+view Players(position: Position) {
+  for child in Child.all {
+    <Figure child={child} spot={middle_of(position.square_of(child).point())}/>
+  }
+  <Ball spot={middle_of(position.ball().point()) + Spot { x: 0.26, y: 0.28 }}/>
 }

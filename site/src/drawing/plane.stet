@@ -30,3 +30,12 @@ pub fn tiles_between(first: Tile, last: Tile) -> List<Tile> {
 
   tiles
 }
+
+// Where a spot in a copy is on the true field. This undoes `tile_transform`.
+pub fn fold_from(gluing: Gluing, tile: Tile, spot: Spot) -> Spot {
+  (x, y) = (spot.x - F64(tile.column * width), spot.y - F64(tile.row * height))
+  Spot {
+    x: if gluing.flips_x(tile) { F64(width) - x } else { x },
+    y: if gluing.flips_y(tile) { F64(height) - y } else { y },
+  }
+}

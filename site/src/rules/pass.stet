@@ -69,6 +69,11 @@ pub fn choices(position: Position) -> List<Pass> {
   Direction.all.map(direction => kick(position, direction))
 }
 
+// The shortest pass that would reach a child.
+pub fn pass_to(position: Position, child: Child) -> Pass? {
+  choices(position).filter(pass => pass.ending == :received(child)).min_by(pass => pass.length)
+}
+
 // The directions in which a kick would score.
 pub fn shots(position: Position) -> List<Direction> {
   claim every direction: Direction {

@@ -1,0 +1,69 @@
+// The line that a pass leaves, either straight out over the copies or folded onto the true field.
+import ../rules/pass { Pass }
+import ./plane { Spot, fold_from, middle_of }
+
+// Where the ball is on the plane after rolling some way, which needn't be a whole number of steps.
+pub fn spot_along(pass: Pass, steps: F64) -> Spot {
+  middle_of(pass.point_at(0)).toward(middle_of(pass.point_at(1)), steps)
+}
+
+pub fn line(from: Spot, to: Spot) -> Text { "M{from.coordinates()}L{to.coordinates()}" }
+
+fn straight_path(pass: Pass, steps: F64) -> Text {
+  line(spot_along(pass, 0.0), spot_along(pass, steps))
+}
+
+// A seam lies halfway between two squares, and the path breaks at each one.
+pub fn folded_path(pass: Pass, steps: F64) -> Text {
+  var path = "", start = 0.0
+  for step in 0..=pass.length {
+    tile = pass.point_at(step).tile()
+    if step < pass.length and pass.point_at(step + 1).tile() == tile { continue }
+    end = min(F64(step) + 0.5, steps)
+    from = fold_from(pass.position.gluing, tile, spot_along(pass, start))
+    path.add(line(from, fold_from(pass.position.gluing, tile, spot_along(pass, end))))
+    if end >= steps { break }
+    start = end
+  }
+
+  path
+}
+
+fn tone(pass: Pass) -> Literal {
+  match pass.ending {
+    :scored => "shot"
+    :received(_) => "safe"
+    :intercepted(_) | :hit_coat | :ran_out => "lost"
+  }
+}
+
+// One of the ways that the ball could go.
+pub view Lane(pass: Pass) {
+  <g class="lane {tone(pass)}">
+    <path d={straight_path(pass, F64(pass.length))}/>
+    <EndMark pass={pass} spot={spot_along(pass, F64(pass.length))}/>
+  </g>
+}
+
+// A pass drawn both ways, as far as the ball has got.
+pub view Trail(pass: Pass, fraction: F64 = 1.0) {
+  steps = F64(pass.length) * fraction
+
+  <g class="trail {tone(pass)}">
+    <path class="straight" d={straight_path(pass, steps)}/>
+    <path class="folded" d={folded_path(pass, steps)}/>
+    if fraction >= 1.0 {
+      <EndMark pass={pass} spot={middle_of(pass.last_square().point())}/>
+    }
+  </g>
+}
+
+view EndMark(pass: Pass, spot: Spot) {
+  <g class="end-mark" transform={spot.translation()}>
+    match pass.ending {
+      :scored => <circle r="0.2"/>
+      :received(_) => <circle r="0.52"/>
+      :intercepted(_) | :hit_coat | :ran_out => <path d="M-0.15 -0.15l0.3 0.3m0 -0.3l-0.3 0.3"/>
+    }
+  </g>
+}
