@@ -1,4 +1,4 @@
-import test_tabs { css, open_tab }
+import test_tabs { css, open_tab, wait }
 import ./steps {
   caption, choose, click_square, heading, hover_square, run_to, score_with_jo, scores, stands_on,
   start_with_friend,
@@ -74,4 +74,23 @@ test "a goal goes on the scoreboard" {
   tab = start_with_friend("Klein bottle")
   score_with_jo(tab)
   expect heading(tab) == "Jo scores!" and scores(tab) == ["1", "0"]
+}
+
+test "a double click makes the run, and doesn't kick as well" {
+  tab = start_with_friend("Klein bottle")
+  tab.set_reduced_motion(each(false, true))
+  tab.click("Jo")
+  hover_square(tab, 10, 3)
+  tab.double_click(css(".frame"))
+  wait(3s)
+  expect stands_on(tab, "jo", 10, 3) and heading(tab) == "Reds: kick the ball"
+}
+
+test "a ball that's still rolling doesn't land in the next match" {
+  tab = start_with_friend("Doughnut")
+  run_to(tab, "Gus", 3, 5)
+  tab.click("Kick up: to Fern")
+  tab.click("New match")
+  choose(tab, "Kick off")
+  expect heading(tab) == "Reds: move a child" and stands_on(tab, "gus", 2, 5)
 }

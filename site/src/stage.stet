@@ -3,11 +3,13 @@ import ./chalk { PassMarks, Reach, RunMarks }
 import ./commentary
 import ./drawing/copies { Plane }
 import ./drawing/figures { Ball, Figure }
-import ./drawing/plane { Spot, middle_of }
+import ./drawing/plane { Spot }
+import ./drawing/trails { Trail }
+import ./motion { Motion, ball_spot, child_spot }
 import ./pointing
 import ./rules/field { Gluing, Point, height, width }
-import ./rules/line_up
-import ./rules/position { Position }
+import ./rules/game { Game }
+import ./rules/pass { kick }
 import ./rules/teams { Child }
 import ./session
 
@@ -24,7 +26,7 @@ pub view MatchStage() {
     on.pointerup={@is_touch = event.touch}
     on.click={
       point = point_under(event)
-      if @is_touch { pointing.tap(point) } else { pointing.click(point) }
+      if @is_touch { pointing.tap(point) } else if event.click_count <= 1 { pointing.click(point) }
     }
   >
     view marks() {
@@ -33,10 +35,8 @@ pub view MatchStage() {
         <RunMarks game={game} picked={pointing.picked} preview={pointing.preview}/>
       }
     }
-    view lines() {
-      if game.phase != :attack_over { <PassMarks game={game} preview={pointing.preview}/> }
-    }
-    view players() { <Players position={game.position}/> }
+    view lines() { <Lines game={game}/> }
+    view players() { <Players game={game} motion={session.under_way}/> }
   </Plane>
   <div class="caption" aria-live="polite">
     if pointing.preview is some(intent) { <p>{commentary.forecast(game.position, intent)}</p> }
@@ -45,7 +45,7 @@ pub view MatchStage() {
 
 pub view SetupStage(gluing: Gluing) {
   <Plane gluing={gluing}>
-    view players() { <Players position={line_up.for_attack(gluing, 0)}/> }
+    view players() { <Players game={Game(gluing)} motion={none}/> }
   </Plane>
 }
 
@@ -55,9 +55,21 @@ fn point_under(event: PointerEvent) -> Point {
   Spot { x, y }.point()
 }
 
-view Players(position: Position) {
+view Players(game: Game, motion: Motion?) {
   for child in Child.all {
-    <Figure child={child} spot={middle_of(position.square_of(child).point())}/>
+    <Figure child={child} spot={child_spot(game.position, motion, child)}/>
   }
-  <Ball spot={middle_of(position.ball().point()) + Spot { x: 0.26, y: 0.28 }}/>
+  <Ball spot={ball_spot(game, motion)}/>
+}
+
+view Lines(game: Game) {
+  if session.under_way is some(motion) {
+    if motion.move is :kick(direction) {
+      <Trail pass={kick(game.position, direction)} fraction={motion.fraction}/>
+    }
+  } else if game.phase != :attack_over {
+    <PassMarks game={game} preview={pointing.preview}/>
+  } else if game.passes.last() is some(pass) {
+    <Trail pass={pass}/>
+  }
 }

@@ -3,6 +3,7 @@ import test_tabs { BrowserTab, css, open_tab, wait }
 
 pub fn start_with_friend(gluing: Str) -> BrowserTab {
   tab = open_tab("/")
+  tab.set_frame_rate(4)
   tab.click(gluing)
   tab.click("Kick off")
   tab

@@ -39,3 +39,7 @@ pub fn fold_from(gluing: Gluing, tile: Tile, spot: Spot) -> Spot {
     y: if gluing.flips_y(tile) { F64(height) - y } else { y },
   }
 }
+
+pub fn fold_spot(gluing: Gluing, spot: Spot) -> Spot {
+  fold_from(gluing, spot.point().tile(), spot)
+}
