@@ -1,6 +1,6 @@
 // The line that a pass leaves, either straight out over the copies or folded onto the true field.
 import ../rules/pass { Pass }
-import ./plane { Spot, fold_from, middle_of }
+import ./plane { Spot, fold_from, fold_spot, middle_of }
 
 // Where the ball is on the plane after rolling some way, which needn't be a whole number of steps.
 pub fn spot_along(pass: Pass, steps: F64) -> Spot {
@@ -29,6 +29,24 @@ pub fn folded_path(pass: Pass, steps: F64) -> Text {
   path
 }
 
+// Without arrowheads, a path that leaves by one seam and returns by another can look like a bounce.
+fn arrowheads(pass: Pass, steps: F64) -> Text {
+  (dx, dy) = (F64(pass.direction.dx), F64(pass.direction.dy))
+  ahead = Spot { x: dx, y: dy } * (0.14 / dx.hypot(dy))
+  aside = Spot { x: -ahead.y, y: ahead.x }
+  var path = ""
+  for step in 1..pass.length {
+    if F64(step) > steps { break }
+    tip = middle_of(pass.point_at(step))
+    corners = [tip - ahead + aside, tip, tip - ahead - aside]
+    path.add(
+      "M" + corners.map(spot => fold_spot(pass.position.gluing, spot).coordinates()).join("L")
+    )
+  }
+
+  path
+}
+
 fn tone(pass: Pass) -> Literal {
   match pass.ending {
     :scored => "shot"
@@ -52,6 +70,7 @@ pub view Trail(pass: Pass, fraction: F64 = 1.0) {
   <g class="trail {tone(pass)}">
     <path class="straight" d={straight_path(pass, steps)}/>
     <path class="folded" d={folded_path(pass, steps)}/>
+    <path d={arrowheads(pass, steps)}/>
     if fraction >= 1.0 {
       <EndMark pass={pass} spot={middle_of(pass.last_square().point())}/>
     }
