@@ -2,21 +2,21 @@ import icons { Icon }
 import ./panel { MatchPanel }
 import ./rules/field { Gluing }
 import ./session
-import ./setup { GluingPicker }
-import ./stage { MatchStage, SetupStage }
+import ./setup { SetupPanel }
+import ./stage { MatchStage }
+import ./warm_up { WarmUp }
 
 var gluing = Gluing.twisted_ends
 
 view Page() {
   <main class="light">
     <div class="frame">
-      if session.is_setting_up { <SetupStage gluing={@gluing}/> } else { <MatchStage/> }
+      if session.is_setting_up { <WarmUp gluing={@gluing}/> } else { <MatchStage/> }
     </div>
     <div class="panel">
       <h1 class.compact={not session.is_setting_up}>"Football Without Touchlines"</h1>
       if session.is_setting_up {
-        <GluingPicker gluing={edit @gluing}/>
-        <button class="primary" on.click={session.kick_off(@gluing)}>"Kick off"</button>
+        <SetupPanel gluing={edit @gluing}/>
       } else {
         <MatchPanel/>
       }

@@ -45,6 +45,14 @@ pub fn advice(game: Game) -> Text {
   }
 }
 
+pub fn pages_plan(game: Game) -> Str {
+  if game.phase == :defending {
+    "The page is checking your shots, the long way round too."
+  } else {
+    "The page is attacking. You place a defender after each pass."
+  }
+}
+
 // Says what would come of the move that's being pointed at.
 pub fn forecast(position: Position, intent: Intent) -> Text {
   match intent {

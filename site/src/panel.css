@@ -24,15 +24,15 @@
 .status-text p { min-height: 2lh; margin: 0 }
 
 .controls { display: grid; align-content: start; gap: 0.5rem; min-height: 10.5rem; outline: none }
-.controls button { min-height: 2.8rem }
+.controls button { min-height: 2.8rem; font-weight: 700 }
 
 .runners { display: grid; grid-auto-flow: column; grid-auto-columns: 1fr; gap: 0.5rem }
 .runners [aria-pressed="true"] { background: var(--ink); color: #fff }
 
 .compass { display: grid; grid-template: repeat(3, 3.3rem) / repeat(3, 1fr); gap: 0.3rem }
-.compass button { flex-direction: column; gap: 0.1rem; height: auto; padding: 0; font-weight: 400 }
+.compass button { border: 1px solid; flex-direction: column; gap: 0.1rem; height: auto; padding: 0; font-weight: 400 }
 .compass span { display: flex }
 .compass button:not(.on-target) { border-color: var(--rule); background: none; color: var(--muted-foreground); box-shadow: none }
-.compass .on-target { border-color: var(--ink); font-weight: 700 }
+.compass .on-target { border-color: var(--ink); background: #fff; font-weight: 700 }
 .compass .scores { background: var(--gold) }
 .compass button.undo { grid-area: 2 / 2; border-color: transparent; color: var(--ink) }

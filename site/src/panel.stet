@@ -11,10 +11,17 @@ import ./session
 pub view MatchPanel() {
   <Scoreboard/>
   <div class="status-text" role="status">
-    <h2>{commentary.headline(session.game)}</h2>
-    <p>{commentary.advice(session.game)}</p>
+    if session.is_pages_turn {
+      <h2>"The Blues are thinking…"</h2>
+      <p>{commentary.pages_plan(session.game)}</p>
+    } else {
+      <h2>{commentary.headline(session.game)}</h2>
+      <p>{commentary.advice(session.game)}</p>
+    }
   </div>
-  <div class="controls" tabindex="-1"><Controls/></div>
+  <div class="controls" tabindex="-1">
+    if not session.is_pages_turn { <Controls/> }
+  </div>
 }
 
 view Scoreboard() {

@@ -3,23 +3,40 @@ import ./frames { animate }
 import ./motion { Motion, time_for }
 import ./rules/field { Gluing }
 import ./rules/game { Game, Move }
+import ./rules/opponent { Skill, choose_move }
+import ./rules/teams { Team }
+
+// The page needs no time to think, but a person needs some to follow it.
+const thinking_time = 700ms
 
 pub var game = Game(:twisted_ends)
+pub var skill: Skill? = :easy  // This is none in a match between two friends.
 pub var is_setting_up = true
 
 // The move that's playing out. It isn't part of `game` until it ends, so the score can't give it
 // away.
 pub var under_way: Motion? = none
 
-pub live awaits_person =
-  not @is_setting_up and @under_way is none and @game.team_to_move() is not none
+live team_awaited: Team? = if @is_setting_up or @under_way is not none {
+  none
+} else {
+  @game.team_to_move()
+}
+
+// The page plays for the Blues.
+pub live is_pages_turn = @skill is not none and @game.team_to_move() == :blue
+pub live awaits_person = @team_awaited is not none and not @is_pages_turn
+
+pub live can_resume = @game != Game(@game.position.gluing) and @game.winner() is none
 
 pub fn set_up() { @is_setting_up = true }
+pub fn resume() { @is_setting_up = false }
 
-pub fn kick_off(gluing: Gluing) {
+pub fn kick_off(gluing: Gluing, opponent: Skill?) {
   play.stop()
   @under_way = none
   @game = Game(gluing)
+  @skill = opponent
   @is_setting_up = false
 }
 
@@ -35,4 +52,12 @@ pub action play(move: Move) {
 
   @under_way = none
   @game = next
+}
+
+task play_for_page {
+  run while @team_awaited is not none and @is_pages_turn
+  restart on @game
+
+  await sleep(thinking_time)
+  play(choose_move(@game, @skill else return, Random.below(1_000_000)))
 }

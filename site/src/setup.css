@@ -1,9 +1,13 @@
+p { margin: 0 }
 fieldset { display: grid; gap: 0.5rem; margin: 0; padding: 0; border: 0 }
 legend { margin-bottom: 0.5rem; padding: 0; font-weight: 700 }
 
 .gluings { display: grid; grid-template-columns: 1fr 1fr; gap: 0.5rem }
 
-.gluing {
+.choices { display: grid; grid-auto-flow: column; grid-auto-columns: 1fr; gap: 0.5rem }
+.starts button { min-height: 2.8rem; font-weight: 700 }
+
+.plain {
   display: grid;
   justify-items: center;
   justify-content: center;
@@ -13,8 +17,9 @@ legend { margin-bottom: 0.5rem; padding: 0; font-weight: 700 }
   font-weight: 600;
 }
 
-.gluing[aria-pressed="true"] { border-color: var(--ink); background: #fff }
+.plain:disabled { opacity: 0.4 }
+.plain[aria-pressed="true"] { border-color: var(--ink); background: #fff }
 .gluing svg { --seam-scale: 6.5; width: 5.2rem; height: auto }
 .gluing rect { fill: #2f7443 }
 
-.summary { min-height: 3lh; color: var(--muted-foreground) }
+.summary { min-height: 2lh; color: var(--muted-foreground) }

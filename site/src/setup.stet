@@ -1,6 +1,8 @@
 // The choices to make before a match.
 import ./drawing/scenery { Seams }
 import ./rules/field { Gluing, height, width }
+import ./rules/opponent { Skill }
+import ./session
 
 pub table title_of(gluing: Gluing) -> Str {
   :plain         => "Doughnut"
@@ -16,7 +18,49 @@ table summary_of(gluing: Gluing) -> Str {
   :twisted_both  => "Both seams are twisted. Kick the ball into a corner, and it comes straight back at you."
 }
 
-pub view GluingPicker(edit gluing: Gluing) {
+pub view SetupPanel(edit gluing: Gluing) {
+  var is_against_page = session.skill is not none
+  var skill = session.skill else Skill.easy
+
+  <p>"Three a side, with coats for goalposts, and a ball that can't go out."</p>
+  <GluingPicker gluing={edit @gluing}/>
+  <fieldset>
+    <legend>"You're the Reds. Who plays the Blues?"</legend>
+    <div class="choices">
+      <button class="plain" aria-pressed={@is_against_page} on.click={@is_against_page = true}>
+        "The page"
+      </button>
+      <button class="plain" aria-pressed={not @is_against_page} on.click={@is_against_page = false}>
+        "A friend"
+      </button>
+    </div>
+    <div class="choices" role="group" aria-label="The page's skill">
+      for choice in Skill.all {
+        <button
+          class="plain"
+          aria-pressed={@is_against_page and choice == @skill}
+          disabled={not @is_against_page}
+          on.click={@skill = choice}
+        >
+          {choice.label}
+        </button>
+      }
+    </div>
+  </fieldset>
+  <div class="choices starts">
+    <button
+      class="primary"
+      on.click={session.kick_off(@gluing, if @is_against_page { @skill } else { none })}
+    >
+      "Kick off"
+    </button>
+    if session.can_resume {
+      <button on.click={session.resume()}>"Resume match"</button>
+    }
+  </div>
+}
+
+view GluingPicker(edit gluing: Gluing) {
   <fieldset>
     <legend>"How are the edges glued?"</legend>
     <div class="gluings">

@@ -7,7 +7,7 @@ import ./drawing/plane { Spot }
 import ./drawing/trails { Trail }
 import ./motion { Motion, ball_spot, child_spot }
 import ./pointing
-import ./rules/field { Gluing, Point, height, width }
+import ./rules/field { Point, height, width }
 import ./rules/game { Game }
 import ./rules/pass { kick }
 import ./rules/teams { Child }
@@ -43,19 +43,13 @@ pub view MatchStage() {
   </div>
 }
 
-pub view SetupStage(gluing: Gluing) {
-  <Plane gluing={gluing}>
-    view players() { <Players game={Game(gluing)} motion={none}/> }
-  </Plane>
-}
-
 fn point_under(event: PointerEvent) -> Point {
   x = (3.0 * event.x / event.width - 1.0) * F64(width)
   y = (3.0 * event.y / event.height - 1.0) * F64(height)
   Spot { x, y }.point()
 }
 
-view Players(game: Game, motion: Motion?) {
+pub view Players(game: Game, motion: Motion?) {
   for child in Child.all {
     <Figure child={child} spot={child_spot(game.position, motion, child)}/>
   }

@@ -1,10 +1,13 @@
 // The steps that page tests share.
 import test_tabs { BrowserTab, css, open_tab, wait }
 
-pub fn start_with_friend(gluing: Str) -> BrowserTab {
+pub fn start_with_friend(gluing: Str) -> BrowserTab { start(gluing, "A friend") }
+
+pub fn start(gluing: Str, opponent: Str) -> BrowserTab {
   tab = open_tab("/")
   tab.set_frame_rate(4)
   tab.click(gluing)
+  tab.click(opponent)
   tab.click("Kick off")
   tab
 }
