@@ -12,7 +12,7 @@
   --gold: #ffdb4a;
   --ends: #ff9d3b;
   --sides: #f08fd8;
-  --secondary: #ece2c6;
+  --secondary: #f1e9d2;
   --radius: 0.7rem;
   --font-size: 15px;
   --font-heading: ui-rounded, "Arial Rounded MT Bold", "Trebuchet MS", var(--font-sans);
