@@ -1,5 +1,6 @@
 import icons { Icon }
 import ./panel { MatchPanel }
+import ./replay { Replay }
 import ./rules/field { Gluing }
 import ./session
 import ./setup { SetupPanel }
@@ -11,7 +12,13 @@ var gluing = Gluing.twisted_ends
 view Page() {
   <main class="light">
     <div class="frame">
-      if session.is_setting_up { <WarmUp gluing={@gluing}/> } else { <MatchStage/> }
+      if session.is_setting_up {
+        <WarmUp gluing={@gluing}/>
+      } else if session.watching is some(i) {
+        <Replay key={i} goal={session.game.goals[i]} on.close={session.watch(none)}/>
+      } else {
+        <MatchStage/>
+      }
     </div>
     <div class="panel">
       <h1 class.compact={not session.is_setting_up}>"Football Without Touchlines"</h1>

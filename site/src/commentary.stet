@@ -1,6 +1,6 @@
 // What the page says about the match.
 import ./intent { Intent, Mistake }
-import ./rules/game { Game }
+import ./rules/game { Game, Goal }
 import ./rules/pass { Pass, kick, pass_to, shots }
 import ./rules/position { Position, Run, longest_run }
 
@@ -51,6 +51,13 @@ pub fn pages_plan(game: Game) -> Str {
   } else {
     "The page is attacking. You place a defender after each pass."
   }
+}
+
+pub fn tally(goal: Goal) -> Text {
+  passes = goal.passes()
+  kicks = passes.size.with_noun("kick", "kicks")
+  seams = passes.sum(pass => pass.seams()).with_noun("seam", "seams")
+  "{kicks}, {seams}, {passes.sum(pass => Int(pass.length))} squares"
 }
 
 // Says what would come of the move that's being pointed at.

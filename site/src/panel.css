@@ -36,3 +36,9 @@
 .compass .on-target { border-color: var(--ink); background: #fff; font-weight: 700 }
 .compass .scores { background: var(--gold) }
 .compass button.undo { grid-area: 2 / 2; border-color: transparent; color: var(--ink) }
+
+.goals { display: grid }
+.goals button { display: flex; align-items: center; gap: 0.5rem; padding: 0.3rem 0.4rem; border-radius: var(--radius) }
+.goals button:hover, .goals [aria-pressed="true"] { background: var(--secondary) }
+.goals i { display: flex; padding: 0.3rem; border-radius: 50%; color: #fff; font-size: 0.8rem }
+.goals small { margin-left: auto; color: var(--muted-foreground) }

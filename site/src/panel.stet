@@ -22,6 +22,7 @@ pub view MatchPanel() {
   <div class="controls" tabindex="-1">
     if not session.is_pages_turn { <Controls/> }
   </div>
+  <Goals/>
 }
 
 view Scoreboard() {
@@ -120,4 +121,22 @@ fn outcome(ending: Ending) -> Text {
     :hit_coat => "coat"
     :ran_out => "nobody"
   }
+}
+
+view Goals() {
+  <div class="goals">
+    for i, goal in session.game.goals key i {
+      scorer = goal.scorer()
+      <button
+        class="plain"
+        aria-label="Replay goal {i + 1}, by {scorer.label}"
+        aria-pressed={session.watching == i}
+        on.click={session.watch(i)}
+      >
+        <i class={scorer.team.name}><Icon name={icons.play}/></i>
+        <b>{scorer.label}</b>
+        <small>{commentary.tally(goal)}</small>
+      </button>
+    }
+  </div>
 }

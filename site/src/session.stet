@@ -4,7 +4,6 @@ import ./motion { Motion, time_for }
 import ./rules/field { Gluing }
 import ./rules/game { Game, Move }
 import ./rules/opponent { Skill, choose_move }
-import ./rules/teams { Team }
 
 // The page needs no time to think, but a person needs some to follow it.
 const thinking_time = 700ms
@@ -17,24 +16,26 @@ pub var is_setting_up = true
 // away.
 pub var under_way: Motion? = none
 
-live team_awaited: Team? = if @is_setting_up or @under_way is not none {
-  none
-} else {
-  @game.team_to_move()
-}
+// The goal whose replay is showing, by its place in the match's list.
+pub var watching: Int? = none
+
+live is_paused = @is_setting_up or @watching is not none
+live awaits_move = not @is_paused and @under_way is none and @game.team_to_move() is not none
 
 // The page plays for the Blues.
 pub live is_pages_turn = @skill is not none and @game.team_to_move() == :blue
-pub live awaits_person = @team_awaited is not none and not @is_pages_turn
+pub live awaits_person = @awaits_move and not @is_pages_turn
 
 pub live can_resume = @game != Game(@game.position.gluing) and @game.winner() is none
 
 pub fn set_up() { @is_setting_up = true }
 pub fn resume() { @is_setting_up = false }
+pub fn watch(goal: Int?) { @watching = goal }
 
 pub fn kick_off(gluing: Gluing, opponent: Skill?) {
   play.stop()
   @under_way = none
+  @watching = none
   @game = Game(gluing)
   @skill = opponent
   @is_setting_up = false
@@ -44,6 +45,7 @@ pub action play(move: Move) {
   skip if running
 
   if not @game.allows(move) { return }
+  @watching = none
   var next = @game
   next.play(move)
   await animate(time_for(@game.position, move), fraction => {
@@ -51,11 +53,12 @@ pub action play(move: Move) {
   })
 
   @under_way = none
+  if next.goals.size > @game.goals.size { @watching = next.goals.size - 1 }
   @game = next
 }
 
 task play_for_page {
-  run while @team_awaited is not none and @is_pages_turn
+  run while @awaits_move and @is_pages_turn
   restart on @game
 
   await sleep(thinking_time)

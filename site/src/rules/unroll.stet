@@ -37,7 +37,7 @@ pub fn unroll(passes: [Pass]) -> List<Leg> {
   legs
 }
 
-// The copies that the ball has been in after some steps.
-pub fn Leg.tiles(self, steps: Int) -> Set<Tile> {
-  Set.of(List.filled_by(steps + 1, step => @point_at(step).tile()))
+// The copy that the ball is in at the start, and after each of its first steps.
+pub fn Leg.tiles(self, steps: Int) -> List<Tile> {
+  List.filled_by(steps + 1, step => @point_at(step).tile())
 }
