@@ -36,6 +36,14 @@ main {
   background: var(--dusk);
 }
 
+.frame:has(.plane:focus-visible)::after {
+  content: "";
+  position: absolute;
+  inset: 0;
+  border: 3px solid #fff;
+  pointer-events: none;
+}
+
 .panel {
   display: flex;
   flex-direction: column;

@@ -84,7 +84,10 @@ view Runners(team: Team) {
       <button
         aria-pressed={pointing.picked == child}
         disabled={not session.awaits_person}
-        on.click={pointing.pick(child)}
+        on.click={
+          pointing.pick(child)
+          Window.focus("field")
+        }
       >
         {child.label}
       </button>

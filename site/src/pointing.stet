@@ -1,6 +1,6 @@
 // What the person is pointing at, and which child they've picked.
 import ./intent { Intent, intent_at }
-import ./rules/field { Point }
+import ./rules/field { Direction, Point }
 import ./rules/teams { Child }
 import ./session
 
@@ -22,6 +22,13 @@ task forget_pick {
 }
 
 pub fn point_at(point: Point?) { @pointer = point }
+
+// The arrow keys start from the picked child or the ball, and cross the seams as a child would.
+pub fn nudge(direction: Direction) {
+  position = session.game.position
+  from = @pointer else position.square_of(@picked else position.holder).point()
+  @pointer = position.gluing.along(position.gluing.fold(from), direction, 1).point()
+}
 
 pub fn pick(child: Child) {
   @picked = child

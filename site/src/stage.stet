@@ -21,6 +21,12 @@ pub view MatchStage() {
 
   <Plane
     gluing={game.position.gluing}
+    id="field"
+    role="application"
+    aria-label="The field. The arrow keys point at a square, and Enter chooses it."
+    tabindex="0"
+    style.cursor={if pointing.preview is none | some(:mistake(_)) { "default" } else { "pointer" }}
+    on.keydown={press_key(event)}
     on.pointermove={if not event.touch { pointing.point_at(point_under(event)) }}
     on.pointerleave={if not event.touch { pointing.point_at(none) }}
     on.pointerup={@is_touch = event.touch}
@@ -35,12 +41,36 @@ pub view MatchStage() {
         <RunMarks game={game} picked={pointing.picked} preview={pointing.preview}/>
       }
     }
-    view lines() { <Lines game={game}/> }
+    view lines() {
+      <Lines game={game}/>
+      <KeyCursor/>
+    }
     view players() { <Players game={game} motion={session.under_way}/> }
   </Plane>
   <div class="caption" aria-live="polite">
-    if pointing.preview is some(intent) { <p>{commentary.forecast(game.position, intent)}</p> }
+    if pointing.preview is some(intent) {
+      <p>
+        {commentary.forecast(game.position, intent)}
+        if @is_touch and intent is :run(_) | :kick(_) { " Tap again to do it." }
+      </p>
+    }
   </div>
+}
+
+fn press_key(event: KeyEvent) {
+  if event.alt or event.ctrl or event.meta { return }
+  match event.key {
+    "ArrowUp" => pointing.nudge(:up)
+    "ArrowDown" => pointing.nudge(:down)
+    "ArrowLeft" => pointing.nudge(:left)
+    "ArrowRight" => pointing.nudge(:right)
+    "Enter" | " " => if not event.repeat and pointing.pointer is some(point) {
+      pointing.click(point)
+    }
+    else => return
+  }
+
+  event.prevent_default()
 }
 
 fn point_under(event: PointerEvent) -> Point {
@@ -65,5 +95,11 @@ view Lines(game: Game) {
     <PassMarks game={game} preview={pointing.preview}/>
   } else if game.passes.last() is some(pass) {
     <Trail pass={pass}/>
+  }
+}
+
+view KeyCursor() {
+  if session.awaits_person and pointing.pointer is some(point) {
+    <rect class="key-cursor" x={point.x} y={point.y} width="1" height="1" rx="0.15"/>
   }
 }

@@ -7,6 +7,7 @@
   translate: -50% -50%;
   width: calc(33 * var(--square));
   max-width: none;
+  outline: none;
   user-select: none;
   touch-action: manipulation;
   -webkit-tap-highlight-color: transparent;

@@ -10,7 +10,7 @@ const neighbors = tiles_between(Tile { column: -1, row: -1 }, Tile { column: 1, 
 // all.
 pub view Plane(gluing: Gluing, marks: view(), lines: view(), players: view(), ...svg) {
   everything = "M{-width} {-height}H{2 * width}V{2 * height}H{-width}z"
-  <svg class="plane" viewBox="{-width} {-height} {3 * width} {3 * height}" aria-hidden="true" ...>
+  <svg class="plane" viewBox="{-width} {-height} {3 * width} {3 * height}" ...>
     <Repeated id="ground" gluing={gluing}><Ground/></Repeated>
     <Repeated id="marks" gluing={gluing}>marks()</Repeated>
     <path class="veil" d="{everything}M0 0V{height}H{width}V0z"/>

@@ -1,0 +1,41 @@
+import test_tabs { BrowserTab, css, open_blank_tab, wait }
+import ./steps { caption, heading, pixels, stands_on, start_with_friend }
+
+with test_tabs
+
+test "a turn can be played with the keys, whose cursor crosses a twisted seam" {
+  tab = start_with_friend("Klein bottle")
+  tab.press_in("Jo", "enter")
+  for key in ["right", "right", "right", "enter"] { tab.press(key) }
+  wait(2s)
+  expect stands_on(tab, "jo", 1, 5) and caption(tab) == "This kick reaches Jo."
+  tab.press("space")
+  wait(2s)
+  expect heading(tab) == "Blues: place a defender" and tab.count(css(".landing")) == 0
+}
+
+fn tap_square(tab: BrowserTab, x: Int, y: Int) {
+  (left, top) = pixels(tab, x, y)
+  tab.finger_down(css(".frame"), left, top)
+  tab.finger_up()
+  wait(2s)
+}
+
+test "on a phone, one tap shows a move and a second makes it" {
+  tab = open_blank_tab()
+  tab.add_touch_screen()
+  tab.resize(390, 800)
+  tab.set_reduced_motion(true)
+  tab.visit("/")
+  tab.tap("Kick off")
+  expect not tab.overflows_horizontally(css("html"))
+  tap_square(tab, 9, 1)
+  tap_square(tab, 10, 1)
+  tap_square(tab, 10, 3)
+  expect stands_on(tab, "jo", 9, 1)
+  expect caption(tab) == "Jo can take a pass here, and would have 2 shots. Tap again to do it."
+  tap_square(tab, 10, 3)
+  expect stands_on(tab, "jo", 10, 3)
+  tap_square(tab, 10, 3)
+  expect heading(tab) == "Reds: kick the ball"
+}
