@@ -7,7 +7,7 @@ import ./setup { SetupPanel }
 import ./stage { MatchStage }
 import ./warm_up { WarmUp }
 
-var gluing = Gluing.twisted_ends
+var gluing = session.game.position.gluing
 
 view Page() {
   <main class="light">

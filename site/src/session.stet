@@ -1,16 +1,22 @@
 // The match that's being played.
+import storage
 import ./frames { animate }
 import ./motion { Motion, time_for }
 import ./rules/field { Gluing }
 import ./rules/game { Game, Move }
+import ./rules/history { History }
 import ./rules/opponent { Skill, choose_move }
 
 // The page needs no time to think, but a person needs some to follow it.
 const thinking_time = 700ms
 
-pub var game = Game(:twisted_ends)
-pub var skill: Skill? = :easy  // This is none in a match between two friends.
-pub var is_setting_up = true
+// Each tab keeps its own match, so two tabs never play in the same one.
+live saved = storage.slot("match", History { gluing: :twisted_ends, skill: :easy }, area: :tab)
+
+var history = @saved.value
+pub live game = @history.game()
+pub live skill = @history.skill
+pub var is_setting_up = @history.moves.is_empty()
 
 // The move that's playing out. It isn't part of `game` until it ends, so the score can't give it
 // away.
@@ -26,7 +32,7 @@ live awaits_move = not @is_paused and @under_way is none and @game.team_to_move(
 pub live is_pages_turn = @skill is not none and @game.team_to_move() == :blue
 pub live awaits_person = @awaits_move and not @is_pages_turn
 
-pub live can_resume = @game != Game(@game.position.gluing) and @game.winner() is none
+pub live can_resume = not @history.moves.is_empty() and @game.winner() is none
 
 pub fn set_up() { @is_setting_up = true }
 pub fn resume() { @is_setting_up = false }
@@ -36,8 +42,8 @@ pub fn kick_off(gluing: Gluing, opponent: Skill?) {
   play.stop()
   @under_way = none
   @watching = none
-  @game = Game(gluing)
-  @skill = opponent
+  @history = History { gluing, skill: opponent }
+  @saved.set(@history)
   @is_setting_up = false
 }
 
@@ -46,7 +52,7 @@ pub action play(move: Move) {
 
   if not @game.allows(move) { return }
   @watching = none
-  var next = @game
+  var next = copy @game
   next.play(move)
   await animate(time_for(@game.position, move), fraction => {
     @under_way = Motion { move, outcome: next.position, fraction }
@@ -54,7 +60,8 @@ pub action play(move: Move) {
 
   @under_way = none
   if next.goals.size > @game.goals.size { @watching = next.goals.size - 1 }
-  @game = next
+  @history.moves.push(move)
+  @saved.set(@history)
 }
 
 task play_for_page {

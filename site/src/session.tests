@@ -1,5 +1,6 @@
-import test_tabs { BrowserTab, becomes_true, css, wait }
-import ./steps { choose, click_square, heading, run_to, stands_on, start }
+import json
+import test_tabs { BrowserTab, becomes_true, css, open_tab, wait }
+import ./steps { choose, click_square, heading, run_to, scores, stands_on, start }
 
 with test_tabs
 
@@ -40,4 +41,47 @@ test "the page waits while a new match is considered, and goes on if the old one
   tab.click("Resume match")
   expect tab.is_visible("4 kicks left")
   expect becomes_true(10s, () => heading(tab) == "Reds: place a defender")
+}
+
+test "a match outlasts a reload, even in the page's turn" {
+  tab = start("Cross-cap", "Fair")
+  give_ball_to_page(tab)
+  tab.reload()
+  expect becomes_true(10s, () => heading(tab) == "Reds: place a defender")
+}
+
+fn open_saved(text: Str) -> BrowserTab {
+  tab = open_tab("/")
+  tab.store(:tab, "match", text)
+  tab.reload()
+  tab
+}
+
+test "a saved match that can't be read leaves the first screen" {
+  expect open_saved(`{"gluing": "pretzel"}`).is_visible("Kick off")
+}
+
+// The Reds play as the page would, and the Blues always kick the ball straight up.
+fn one_sided_match() -> History {
+  var so_far = History { gluing: :twisted_both, skill: none }
+  while so_far.game().winner() is none {
+    now = so_far.game()
+    is_blue_kick = now.team_to_move() == :blue and now.phase is :kicking(_)
+    so_far.moves.push(
+      if is_blue_kick { :kick(:up) } else { choose_move(now, :fair, so_far.moves.size) }
+    )
+  }
+
+  so_far
+}
+
+test "the third goal wins, and the next match starts from nothing" {
+  tab = open_saved(json.encode(one_sided_match()))
+  expect heading(tab) == "Reds win 3–0!" and scores(tab) == ["3", "0"]
+  expect tab.count(css(".goals button")) == 3
+    and tab.texts(css(".controls button")) == ["Play again"]
+  tab.click("Play again")
+  expect tab.texts(css(".starts button")) == ["Kick off"]
+  tab.click("Kick off")
+  expect scores(tab) == ["0", "0"] and tab.count(css(".goals button")) == 0
 }

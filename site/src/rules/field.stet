@@ -3,6 +3,7 @@
 // There are two kinds of place. A Square is on the one true field. A Point is on the endless plane
 // that copies of the field cover, where every pass is a straight line. `fold` finds the Square that
 // a Point is a copy of.
+import json { Json }
 
 pub const width = 11
 pub const height = 7
@@ -21,6 +22,8 @@ pub table Gluing | twists_ends: Bool | twists_sides: Bool {
   twisted_both   | true              | true
 }
 
+pub Gluing is Json
+
 pub type Slope = Int where -1 <= it <= 1
 
 pub table Direction | dx: Slope | dy: Slope {
@@ -33,6 +36,8 @@ pub table Direction | dx: Slope | dy: Slope {
   down              | 0         | 1
   down_right        | 1         | 1
 }
+
+pub Direction is Json
 
 pub fn Square.point(self) -> Point { Point { x: @x, y: @y } }
 

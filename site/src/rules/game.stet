@@ -1,4 +1,5 @@
 // A match: whose turn it is, what they may do, and the score.
+import json { Json }
 import ./field { Direction, Gluing }
 import ./line_up
 import ./pass { Pass, kick }
@@ -12,6 +13,7 @@ pub const goals_to_win = 3
 pub type Phase = running | kicking(before_run: Position) | defending | attack_over
 
 pub type Move = run(Run) | take_back | kick(Direction) | stand_firm | play_on
+pub Move is Json
 
 pub data Goal { build_up: List<Pass>, shot: Pass }
 

@@ -1,4 +1,5 @@
 // How the page chooses its moves. Skill only changes how it attacks, and never how it defends.
+import json { Json }
 import random { Rng }
 import ./defense { place_defender }
 import ./game { Game, Move }
@@ -12,6 +13,8 @@ pub table Skill | label: Str {
   fair          | "Fair"
   hard          | "Hard"
 }
+
+pub Skill is Json
 
 const worth_of_goal = 1000
 const worth_of_unstoppable = 100

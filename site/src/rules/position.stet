@@ -1,4 +1,5 @@
 // Where everyone stands, and where they may run.
+import json { Json }
 import ./field { Gluing, Point, Square }
 import ./goal
 import ./teams { Child, Team }
@@ -8,6 +9,7 @@ pub const longest_run = 4
 
 pub type Offset = Int where -longest_run <= it <= longest_run
 pub data Run { child: Child, dx: Offset, dy: Offset }
+pub Run is Json
 
 pub fn Run.steps(self) -> Int { @dx.abs() + @dy.abs() }
 

@@ -1,3 +1,5 @@
+import json { Json }
+
 pub table Team | label: Str {
   red          | "Reds"
   blue         | "Blues"
@@ -16,5 +18,7 @@ pub table Child | label: Str | team: Team {
   pip           | "Pip"      | :blue
   ravi          | "Ravi"     | :blue
 }
+
+pub Child is Json
 
 pub fn Team.children(self) -> List<Child> { Child.all.filter(child => child.team == self) }
