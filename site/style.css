@@ -36,6 +36,23 @@ main {
   background: var(--dusk);
 }
 
+.frame.zoomed-out { --squares-across: 33; --squares-down: 21 }
+.zoom { position: absolute; top: 1.5cqw; right: 1.5cqw }
+
+/* The plane is three fields wide. It's centered in its frame, which shows as much of it as fits. */
+.plane {
+  --square: min(100cqw / var(--squares-across), 100cqh / var(--squares-down));
+  position: absolute;
+  top: 50%;
+  left: 50%;
+  translate: -50% -50%;
+  width: calc(33 * var(--square));
+  outline: none;
+  user-select: none;
+  touch-action: manipulation;
+  -webkit-tap-highlight-color: transparent;
+}
+
 .frame:has(.plane:focus-visible)::after {
   content: "";
   position: absolute;
@@ -73,5 +90,7 @@ h1.compact { font-size: 1.1rem }
 @media (max-width: 52rem) {
   main { grid-template: auto 1fr / minmax(0, 1fr); height: auto; min-height: 100dvh }
   .frame { --squares-across: 13; --squares-down: 9; position: sticky; top: 0; z-index: 1; height: min(88vw, 50dvh) }
+  h1.compact { display: none }
+  .panel { gap: 0.75rem; padding: 0.9rem }
   .caption { inset: auto 0.25rem 0.3rem }
 }

@@ -94,3 +94,27 @@ test "a ball that's still rolling doesn't land in the next match" {
   choose(tab, "Kick off")
   expect heading(tab) == "Reds: move a child" and stands_on(tab, "gus", 2, 5)
 }
+
+test "the far corner of the copies can be clicked once they're all in view" {
+  tab = start_with_friend("Cross-cap")
+  tab.click("See all copies")
+
+  // Gus is on (2, 5), and the copy at the bottom right is turned right round.
+  click_square(tab, 19, 8)
+  click_square(tab, 21, 7)
+  expect stands_on(tab, "gus", 0, 6)
+}
+
+test "the rules can be read and put away" {
+  tab = open_tab("/")
+  tab.click("How to play")
+  expect tab.has_text(css("dialog"), "You have 4 kicks to score.")
+  tab.click("Got it")
+  expect tab.count(css("dialog")) == 0
+}
+
+test "random clicking breaks nothing" {
+  set_time_limit(120s)
+  tab = start_with_friend("Cross-cap")
+  tab.run_random_steps(60)
+}

@@ -23,3 +23,6 @@ legend { margin-bottom: 0.5rem; padding: 0; font-weight: 700 }
 .gluing rect { fill: #2f7443 }
 
 .summary { min-height: 2lh; color: var(--muted-foreground) }
+
+/* On a short screen, the way to start stays in view. */
+.starts { position: sticky; bottom: 0.5rem }

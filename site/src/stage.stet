@@ -17,10 +17,8 @@ pub view MatchStage() {
   // Not every browser's click says whether a finger made it, but the event before it does.
   var is_touch = false
 
-  game = session.game
-
-  <Plane
-    gluing={game.position.gluing}
+  <div
+    class="plane"
     id="field"
     role="application"
     aria-label="The field. The arrow keys point at a square, and Enter chooses it."
@@ -35,22 +33,12 @@ pub view MatchStage() {
       if @is_touch { pointing.tap(point) } else if event.click_count <= 1 { pointing.click(point) }
     }
   >
-    view marks() {
-      <Reach position={game.position}/>
-      if session.awaits_person and game.phase is not :kicking(_) {
-        <RunMarks game={game} picked={pointing.picked} preview={pointing.preview}/>
-      }
-    }
-    view lines() {
-      <Lines game={game}/>
-      <KeyCursor/>
-    }
-    view players() { <Players game={game} motion={session.under_way}/> }
-  </Plane>
+    <Scene game={session.game}/>
+  </div>
   <div class="caption" aria-live="polite">
     if pointing.preview is some(intent) {
       <p>
-        {commentary.forecast(game.position, intent)}
+        {commentary.forecast(session.game.position, intent)}
         if @is_touch and intent is :run(_) | :kick(_) { " Tap again to do it." }
       </p>
     }
@@ -77,6 +65,22 @@ fn point_under(event: PointerEvent) -> Point {
   x = (3.0 * event.x / event.width - 1.0) * F64(width)
   y = (3.0 * event.y / event.height - 1.0) * F64(height)
   Spot { x, y }.point()
+}
+
+view Scene(game: Game) {
+  <Plane gluing={game.position.gluing}>
+    view marks() {
+      <Reach position={game.position}/>
+      if session.awaits_person and game.phase is not :kicking(_) {
+        <RunMarks game={game} picked={pointing.picked} preview={pointing.preview}/>
+      }
+    }
+    view lines() {
+      <Lines game={game}/>
+      <KeyCursor/>
+    }
+    view players() { <Players game={game} motion={session.under_way}/> }
+  </Plane>
 }
 
 pub view Players(game: Game, motion: Motion?) {

@@ -46,10 +46,12 @@ pub view WarmUp(gluing: Gluing) {
 
   motion = Motion { move: :kick(@pass.direction), outcome: @pass.position, fraction: @fraction }
 
-  <Plane gluing={gluing} role="img" aria-label="The Reds passing over the seams">
-    view lines() { <Trail pass={@pass} fraction={@fraction}/> }
-    view players() {
-      <Players game={Game.starting_at(@pass.position)} motion={motion}/>
-    }
-  </Plane>
+  <div class="plane">
+    <Plane gluing={gluing}>
+      view lines() { <Trail pass={@pass} fraction={@fraction}/> }
+      view players() {
+        <Players game={Game.starting_at(@pass.position)} motion={motion}/>
+      }
+    </Plane>
+  </div>
 }

@@ -8,9 +8,10 @@ const neighbors = tiles_between(Tile { column: -1, row: -1 }, Tile { column: 1, 
 
 // The marks and the players appear in every copy. The lines are drawn once, and run across them
 // all.
-pub view Plane(gluing: Gluing, marks: view(), lines: view(), players: view(), ...svg) {
+pub view Plane(gluing: Gluing, marks: view(), lines: view(), players: view()) {
   everything = "M{-width} {-height}H{2 * width}V{2 * height}H{-width}z"
-  <svg class="plane" viewBox="{-width} {-height} {3 * width} {3 * height}" ...>
+
+  <svg viewBox="{-width} {-height} {3 * width} {3 * height}" aria-hidden="true">
     <Repeated id="ground" gluing={gluing}><Ground/></Repeated>
     <Repeated id="marks" gluing={gluing}>marks()</Repeated>
     <path class="veil" d="{everything}M0 0V{height}H{width}V0z"/>

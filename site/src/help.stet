@@ -1,0 +1,48 @@
+// The rules in words, and a key to the marks on the grass.
+import widgets/dialog { Dialog }
+import ./rules/game { goals_to_win, kicks_per_attack }
+import ./rules/pass { longest_pass }
+import ./rules/position { longest_run }
+
+pub view HowToPlay(on.close) {
+  <Dialog aria-label="How to play" on.close={on.close()}>
+    <h2>"How to play"</h2>
+    <ol>
+      <Rule title="The edges join up.">
+        "Edges of one color are glued so that their arrows match. The faint fields are copies of "
+        "the bright one, and you can click on those too."
+      </Rule>
+      <Rule title="Move one child.">
+        "They run up to {longest_run} steps along the rows and columns. Nobody runs with the ball, "
+        "or stops in the bare box round the goal."
+      </Rule>
+      <Rule title="Then make one straight kick.">
+        "The ball rolls up to {longest_pass} squares in one of eight directions. Between the coats, "
+        "from either side, is a goal."
+      </Rule>
+      <Rule title="The defenders answer.">
+        "After each pass they may move one child. They intercept any ball on their own square or "
+        "the four beside it, even across a seam."
+      </Rule>
+      <Rule title="You have {kicks_per_attack} kicks to score.">
+        "Once you score, lose the ball or run out, the other team attacks the same goal. The first "
+        "to {goals_to_win} goals wins."
+      </Rule>
+    </ol>
+    <p>"One shot is easy to block. Look for a square with two, going different ways round."</p>
+    <button class="primary" on.click={on.close()}>"Got it"</button>
+  </Dialog>
+}
+
+view Rule(title: Str, children: view()) {
+  <li><b>"{title} "</b>children()</li>
+}
+
+pub view Legend() {
+  <ul class="legend" aria-label="Key">
+    <li><i class="open"></i>"Run here for a pass"</li>
+    <li><i class="guarded"></i>"Defender's reach"</li>
+    <li><i class="pass"></i>"Pass"</li>
+    <li><i class="pass scoring"></i>"Shot that scores"</li>
+  </ul>
+}
