@@ -3,11 +3,12 @@ import ./drawing/figures { Figure }
 import ./drawing/plane { middle_of }
 import ./drawing/trails { Lane, Trail }
 import ./intent { Intent, shortest_runs }
-import ./rules/field { Square, height, width }
+import ./rules/field { Direction, Square, height, width }
 import ./rules/game { Game }
 import ./rules/pass { Pass, choices, kick, obstacle, pass_to }
 import ./rules/position { Position }
 import ./rules/teams { Child }
+import ./rules/threats { shot_toward }
 
 // Shades every square on which a ball would be intercepted.
 pub view Reach(position: Position) {
@@ -61,23 +62,32 @@ pub view PassMarks(game: Game, preview: Intent?) {
     for pass in choices(position) key pass.direction { <Lane pass={pass}/> }
   }
 
-  for i, pass in passes_to_trace(position, preview) key i { <Trail pass={pass}/> }
+  for i, pass in passes_to_trace(game, preview) key i { <Trail pass={pass}/> }
 }
 
-// That's the kick being aimed, or else any shots, or else a pass to the runner and their own shots.
-fn passes_to_trace(position: Position, preview: Intent?) -> List<Pass> {
-  if preview is some(:kick(direction)) { return [kick(position, direction)] }
-  var passes = scoring(position)
-  if passes.is_empty()
-      and preview is some(:run(run))
-      and pass_to(position, run.child) is some(pass) {
-    passes.push(pass)
-    passes.append(scoring(position.held_by(run.child)))
+fn passes_to_trace(game: Game, preview: Intent?) -> List<Pass> {
+  position = game.position
+  match preview {
+    some(:kick(direction)) => [kick(position, direction)]
+    some(:run(run)) if game.phase == :running => prospects(position.after(run), run.child)
+    some(:run(run)) => open_shots(position.after(run))
+    else => if game.phase is :kicking(_) { scoring_kicks(position) } else { open_shots(position) }
   }
-
-  passes
 }
 
-fn scoring(position: Position) -> List<Pass> {
+// An attacker's run leads to a goal at once, or else to a pass to them and the shots that they'd
+// have.
+fn prospects(position: Position, runner: Child) -> List<Pass> {
+  goals = scoring_kicks(position)
+  if not goals.is_empty() { return goals }
+  pass = pass_to(position, runner) else return []
+  [pass] + open_shots(position.held_by(runner))
+}
+
+fn scoring_kicks(position: Position) -> List<Pass> {
   choices(position).filter(pass => pass.ending == :scored)
+}
+
+fn open_shots(position: Position) -> List<Pass> {
+  Direction.all.filter_map(direction => shot_toward(position, direction))
 }

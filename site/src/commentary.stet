@@ -1,8 +1,9 @@
 // What the page says about the match.
 import ./intent { Intent, Mistake }
 import ./rules/game { Game, Goal }
-import ./rules/pass { Pass, kick, pass_to, shots }
+import ./rules/pass { Pass, choices, kick, pass_to }
 import ./rules/position { Position, Run, longest_run }
+import ./rules/threats { shots }
 
 pub fn headline(game: Game) -> Text {
   if game.winner() is some(team) {
@@ -30,9 +31,11 @@ fn verdict(pass: Pass) -> Text {
 pub fn advice(game: Game) -> Text {
   holder = game.position.holder.label
   open = shots(game.position).size
+  can_score = choices(game.position).any(pass => pass.ending == :scored)
   match game.phase {
-    :running if open > 0 => "{holder} has a shot! Move a teammate, and keep them out of its way."
-    :kicking(_) if open > 0 => "{holder} can score. Kick along a gold line."
+    :running if open > 0 =>
+      "{holder} has a shot! First move a teammate, and leave the gold line clear."
+    :kicking(_) if can_score => "{holder} can score. Kick along a gold line."
     :running | :kicking(_) if game.kicks_left() == 1 =>
       "This is the last kick, and {holder} has no shot as things stand."
     :running => "Pick a teammate of {holder}'s, and run to where a pass can find them."

@@ -1,8 +1,9 @@
 // How the page places its defenders.
 import ./field { Direction, Square }
 import ./goal
-import ./pass { kick, longest_pass, obstacle, shots }
+import ./pass { kick, longest_pass, obstacle }
 import ./position { Position, Run }
+import ./threats { shots }
 
 // No defender can get between the goal and a child who stands right in front of the box.
 const cost_of_point_blank = 15
@@ -35,10 +36,17 @@ pub fn place_defender(position: Position) -> Run? {
   best
 }
 
-// The page never lets in a goal that one of its defenders could have prevented.
-pub proof fn saves_what_it_can(position: Position, save: Run, direction: Direction) {
+// If any defender could close every shot, the next turn doesn't score, whoever runs in it.
+pub proof fn saves_what_it_can(position: Position, save: Run, run: Run, direction: Direction) {
   require is_defender_run(position, save) and shots(position.after(save)).is_empty()
-  claim kick(placed(position, place_defender(position)), direction).ending != :scored
+
+  spec defended = placed(position, place_defender(position))
+
+  require run.child.team == defended.attackers() and defended.allows(run)
+
+  claim shots(defended).is_empty() and kick(defended.after(run), direction).ending != :scored
+
+  threats.no_shot_is_missed(defended, run, direction)
 }
 
 spec fn is_defender_run(position: Position, run: Run) -> Bool {

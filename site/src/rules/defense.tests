@@ -19,3 +19,13 @@ test "the page closes shots that only go the long way round" {
   expect shots(position).all(direction => kick(position, direction).seams() == 2)
   expect shots(defended(position)).is_empty()
 }
+
+test "the page isn't fooled by a teammate who stands in a shot's way and then steps aside" {
+  reds = [at(1, 3), at(0, 2), at(9, 1)]
+  screened = arrange(:plain, reds, [at(4, 3), at(8, 3), at(0, 0)])
+  expect shots(screened) == [:up_left, :down_left]
+  position = defended(screened)
+  for run in position.runs(:red) {
+    expect Direction.all.all(direction => kick(position.after(run), direction).ending != :scored)
+  }
+}

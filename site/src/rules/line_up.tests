@@ -1,4 +1,4 @@
-import ./pass { shots }
+import ./threats { shots }
 
 test "the teams take turns to attack, and nobody can score with the first kick" {
   attack = each(0..7)

@@ -3,8 +3,9 @@ import json { Json }
 import random { Rng }
 import ./defense { place_defender }
 import ./game { Game, Move }
-import ./pass { Pass, choices, shots }
+import ./pass { Pass, choices }
 import ./position { Position, Run }
+import ./threats { shots }
 
 // An easy opponent looks for any shot, a fair one for the most shots, and a hard one for shots that
 // no defender can close in time.

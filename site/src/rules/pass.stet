@@ -40,7 +40,7 @@ pub fn kick(position: Position, direction: Direction) -> Pass {
   }
 
   for length in 1..=longest_pass {
-    square = position.gluing.along(position.ball(), direction, length)
+    square = position.ahead(direction, length)
     if obstacle(position, square) is some(ending) {
       return Pass { position, direction, length, ending }
     }
@@ -74,18 +74,7 @@ pub fn pass_to(position: Position, child: Child) -> Pass? {
   choices(position).filter(pass => pass.ending == :received(child)).min_by(pass => pass.length)
 }
 
-// The directions in which a kick would score.
-pub fn shots(position: Position) -> List<Direction> {
-  claim every direction: Direction {
-    result.has(direction) == (kick(position, direction).ending == :scored)
-  }
-
-  Direction.all.filter(direction => kick(position, direction).ending == :scored)
-}
-
-pub fn Pass.square_at(self, steps: Int) -> Square {
-  @position.gluing.along(@position.ball(), @direction, steps)
-}
+pub fn Pass.square_at(self, steps: Int) -> Square { @position.ahead(@direction, steps) }
 
 pub fn Pass.last_square(self) -> Square { @square_at(@length) }
 

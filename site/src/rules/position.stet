@@ -1,6 +1,6 @@
 // Where everyone stands, and where they may run.
 import json { Json }
-import ./field { Gluing, Point, Square }
+import ./field { Direction, Gluing, Point, Square }
 import ./goal
 import ./teams { Child, Team }
 
@@ -32,6 +32,11 @@ pub fn Position.square_of(self, child: Child) -> Square { @squares[Int(child)] }
 pub fn Position.ball(self) -> Square { @square_of(@holder) }
 pub fn Position.attackers(self) -> Team { @holder.team }
 pub fn Position.defenders(self) -> Team { @holder.team.other() }
+
+// The square that the ball would be on, some steps after it's kicked.
+pub fn Position.ahead(self, direction: Direction, steps: Int) -> Square {
+  @gluing.along(@ball(), direction, steps)
+}
 
 pub fn Position.child_on(self, square: Square) -> Child? {
   claim every child: Child { (result == child) == (@square_of(child) == square) }

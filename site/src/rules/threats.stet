@@ -1,0 +1,69 @@
+// The shots that the defenders have to close. The attackers move a child before they kick, so a
+// shot counts even while a teammate is standing in its way.
+import ./field { Direction, Square }
+import ./pass { Pass, kick, longest_pass, obstacle }
+import ./position { Position, Run }
+
+fn can_be_cleared(position: Position, square: Square) -> Bool {
+  ending = obstacle(position, square) else return true
+  ending is :received(child) and child != position.holder
+}
+
+spec fn is_open(position: Position, direction: Direction, length: Int) -> Bool {
+  obstacle(position, position.ahead(direction, length)) == :scored
+    and every steps in 1..length { can_be_cleared(position, position.ahead(direction, steps)) }
+}
+
+pub fn shot_toward(position: Position, direction: Direction) -> Pass? {
+  claim (result is none)
+    == every length in 1..=longest_pass { not is_open(position, direction, length) }
+
+  for length in 1..=longest_pass {
+    square = position.ahead(direction, length)
+    if obstacle(position, square) == :scored {
+      return Pass { position, direction, length, ending: :scored }
+    }
+
+    if not can_be_cleared(position, square) { return none }
+  }
+
+  none
+}
+
+pub fn shots(position: Position) -> List<Direction> {
+  claim every direction: Direction {
+    result.has(direction) == (shot_toward(position, direction) is not none)
+  }
+
+  Direction.all.filter(direction => shot_toward(position, direction) is not none)
+}
+
+// Whichever attacker runs, a kick that then scores was among the shots, however many seams it
+// crosses.
+pub proof fn no_shot_is_missed(position: Position, run: Run, direction: Direction) {
+  require run.child.team == position.attackers() and position.allows(run)
+
+  spec moved = position.after(run)
+  spec pass = kick(moved, direction)
+  claim if pass.ending == :scored { shots(position).has(direction) }
+
+  if pass.ending == :scored {
+    prove every steps in 1..pass.length {
+      can_be_cleared(position, position.ahead(direction, steps))
+    } by {
+      prove obstacle(moved, pass.square_at(steps)) is none
+      only_a_teammate_moves(position, run, position.ahead(direction, steps))
+    }
+
+    only_a_teammate_moves(position, run, pass.last_square())
+    prove is_open(position, direction, pass.length)
+  }
+}
+
+proof fn only_a_teammate_moves(position: Position, run: Run, square: Square) {
+  require run.child.team == position.attackers() and position.allows(run)
+
+  spec later = obstacle(position.after(run), square)
+  claim if later is none { can_be_cleared(position, square) }
+  claim if later == :scored { obstacle(position, square) == :scored }
+}
