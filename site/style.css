@@ -12,7 +12,7 @@
   --gold: #ffdb4a;
   --ends: #ff9d3b;
   --sides: #f08fd8;
-  --secondary: #f1e9d2;
+  --secondary: light-dark(#f1e9d2, #33302a);
   --radius: 0.7rem;
   --font-size: 15px;
   --font-heading: ui-rounded, "Arial Rounded MT Bold", "Trebuchet MS", var(--font-sans);
@@ -91,6 +91,6 @@ h1.compact { font-size: 1.1rem }
   main { grid-template: auto 1fr / minmax(0, 1fr); height: auto; min-height: 100dvh }
   .frame { --squares-across: 13; --squares-down: 9; position: sticky; top: 0; z-index: 1; height: min(88vw, 50dvh) }
   h1.compact { display: none }
-  .panel { gap: 0.75rem; padding: 0.9rem }
+  .panel { gap: 0.75rem; padding: 0.9rem; overflow: visible }
   .caption { inset: auto 0.25rem 0.3rem }
 }

@@ -1,5 +1,6 @@
-.reach.red { fill: #b8231a; opacity: 0.34 }
-.reach.blue { fill: #1546b0; opacity: 0.34 }
+.reach { stroke-width: 0.03 }
+.reach.red { fill: #ff6f7f; fill-opacity: 0.62; stroke: #d9362c99 }
+.reach.blue { fill: #4f86ff; fill-opacity: 0.55; stroke: #2260d499 }
 
 .runner { fill: #fff3; stroke: #fff; stroke-width: 0.045; stroke-dasharray: 0.16 0.123 }
 .runner.picked { fill: #fffa; stroke-dasharray: none }

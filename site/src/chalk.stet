@@ -10,6 +10,10 @@ import ./rules/position { Position }
 import ./rules/teams { Child }
 import ./rules/threats { shot_toward }
 
+pub fn previewed(game: Game, preview: Intent?) -> Position {
+  if preview is some(:run(run)) { game.position.after(run) } else { game.position }
+}
+
 // Shades every square on which a ball would be intercepted.
 pub view Reach(position: Position) {
   for y in 0..height {
@@ -56,7 +60,7 @@ pub view RunMarks(game: Game, picked: Child?, preview: Intent?) {
 
 // Shows where the ball could go, once the run that's being pointed at has been made.
 pub view PassMarks(game: Game, preview: Intent?) {
-  position = if preview is some(:run(run)) { game.position.after(run) } else { game.position }
+  position = previewed(game, preview)
 
   if game.phase != :defending {
     for pass in choices(position) key pass.direction { <Lane pass={pass}/> }

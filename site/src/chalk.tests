@@ -40,4 +40,5 @@ test "a defender sees which shots a placement would leave" {
   tab.click("Ravi")
   hover_square(tab, 0, 1)
   expect caption(tab) == "With Ravi here, Jo has 1 shot." and tab.count(css(".trail.shot")) == 1
+  expect tab.count(css(".reach[x='10.04'][y='5.04']")) == 1
 }

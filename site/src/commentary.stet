@@ -18,6 +18,12 @@ pub fn headline(game: Game) -> Text {
   }
 }
 
+pub fn time_left(game: Game) -> Text {
+  if game.winner() is not none { return "Full time" }
+  if game.phase == :attack_over { return "Attack over" }
+  "{game.kicks_left().with_noun("kick", "kicks")} left"
+}
+
 fn verdict(pass: Pass) -> Text {
   match pass.ending {
     :scored => "{pass.position.holder.label} scores!"

@@ -32,7 +32,7 @@ view Scoreboard() {
       <div>
         for i in 0..kicks_per_attack { <i class.spent={i >= session.game.kicks_left()}></i> }
       </div>
-      <span>"{session.game.kicks_left().with_noun("kick", "kicks")} left"</span>
+      <span>{commentary.time_left(session.game)}</span>
       <small>"First to {goals_to_win}"</small>
     </div>
     <Score team={:blue}/>

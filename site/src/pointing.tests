@@ -27,6 +27,7 @@ test "on a phone, one tap shows a move and a second makes it" {
   tab.resize(390, 800)
   tab.set_reduced_motion(true)
   tab.visit("/")
+  expect tab.bounding_box("Kick off").y < 760.0
   tab.tap("Kick off")
   expect not tab.overflows_horizontally(css("html"))
   tap_square(tab, 9, 1)

@@ -77,7 +77,9 @@ fn one_sided_match() -> History {
 
 test "the third goal wins, and the next match starts from nothing" {
   tab = open_saved(json.encode(one_sided_match()))
-  expect heading(tab) == "Reds win 3–0!" and scores(tab) == ["3", "0"]
+  expect heading(tab) == "Reds win 3–0!"
+    and scores(tab) == ["3", "0"]
+    and tab.is_visible("Full time")
   expect tab.count(css(".goals button")) == 3
     and tab.texts(css(".controls button")) == ["Play again"]
   tab.click("Play again")

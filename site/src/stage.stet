@@ -1,5 +1,5 @@
 // The true field with its copies round it.
-import ./chalk { PassMarks, Reach, RunMarks }
+import ./chalk { PassMarks, Reach, RunMarks, previewed }
 import ./commentary
 import ./drawing/copies { Plane }
 import ./drawing/figures { Ball, Figure }
@@ -17,23 +17,36 @@ pub view MatchStage() {
   // Not every browser's click says whether a finger made it, but the event before it does.
   var is_touch = false
 
+  // The pointer may have moved while a replay was showing in the field's place.
+  task forget_pointer { pointing.point_at(none) }
+
   <div
     class="plane"
     id="field"
     role="application"
     aria-label="The field. The arrow keys point at a square, and Enter chooses it."
     tabindex="0"
-    style.cursor={if pointing.preview is none | some(:mistake(_)) { "default" } else { "pointer" }}
     on.keydown={press_key(event)}
-    on.pointermove={if not event.touch { pointing.point_at(point_under(event)) }}
-    on.pointerleave={if not event.touch { pointing.point_at(none) }}
-    on.pointerup={@is_touch = event.touch}
-    on.click={
-      point = point_under(event)
-      if @is_touch { pointing.tap(point) } else if event.click_count <= 1 { pointing.click(point) }
-    }
   >
-    <Scene game={session.game}/>
+    <div
+      role="presentation"
+      style.cursor={
+        if pointing.preview is none | some(:mistake(_)) { "default" } else { "pointer" }
+      }
+      on.pointermove={if not event.touch { pointing.point_at(point_under(event)) }}
+      on.pointerleave={if not event.touch { pointing.point_at(none) }}
+      on.pointerup={@is_touch = event.touch}
+      on.click={
+        point = point_under(event)
+        if @is_touch {
+          pointing.tap(point)
+        } else if event.click_count <= 1 {
+          pointing.click(point)
+        }
+      }
+    >
+      <Scene game={session.game}/>
+    </div>
   </div>
   <div class="caption" aria-live="polite">
     if pointing.preview is some(intent) {
@@ -70,7 +83,7 @@ fn point_under(event: PointerEvent) -> Point {
 view Scene(game: Game) {
   <Plane gluing={game.position.gluing}>
     view marks() {
-      <Reach position={game.position}/>
+      <Reach position={previewed(game, pointing.preview)}/>
       if session.awaits_person and game.phase is not :kicking(_) {
         <RunMarks game={game} picked={pointing.picked} preview={pointing.preview}/>
       }

@@ -14,7 +14,8 @@ pub fn is_between_coats(square: Square) -> Bool {
   square.x == column and top_coat < square.y < bottom_coat
 }
 
-// Nobody may stand in the box round the goal. Otherwise one defender could close it for good.
+// Nobody may stand in the box round the goal. Otherwise one defender on the line would close it for
+// good.
 pub fn is_in_box(square: Square) -> Bool {
   column - 1 <= square.x <= column + 1 and top_coat <= square.y <= bottom_coat
 }
