@@ -61,7 +61,6 @@ pub proof fn never_slips_by(position: Position, direction: Direction, child: Chi
 
   field.beside_is_mutual(position.gluing, ball, own)
   prove intercepts(position, child, ball)
-  prove obstacle(position, ball) is some(:intercepted(_))
 }
 
 // The eight passes that the child with the ball could make.
