@@ -1,7 +1,7 @@
 import test_tabs { css, open_tab, wait }
 import ./steps {
-  caption, choose, click_square, heading, hover_square, run_to, score_with_jo, scores, stands_on,
-  start_with_friend,
+  advice, caption, choose, click_square, heading, hover_square, run_to, score_with_jo, scores,
+  stands_on, start_with_friend,
 }
 
 with test_tabs
@@ -74,6 +74,9 @@ test "a goal goes on the scoreboard" {
   tab = start_with_friend("Klein bottle")
   score_with_jo(tab)
   expect heading(tab) == "Jo scores!" and scores(tab) == ["1", "0"]
+  expect advice(tab) == "It's the Blues' turn to attack."
+  tab.click("Close replay")
+  expect stands_on(tab, "ball", 6, 3)
 }
 
 test "a double click makes the run, and doesn't kick as well" {

@@ -1,5 +1,5 @@
 import test_tabs { css }
-import ./steps { caption, choose, hover_square, run_to, start_with_friend }
+import ./steps { advice, caption, choose, hover_square, run_to, start_with_friend }
 
 with test_tabs
 
@@ -10,6 +10,22 @@ test "a defender's reach is shaded across the seam that they stand by" {
   expect tab.count(css(".reach")) == 15
   expect tab.count(css(".reach[x='{shaded}.04'][y='0.04']")) == 1
   expect tab.count(css(".reach[x='{clear}.04'][y='0.04']")) == 0
+}
+
+test "each of the eight lanes is marked where the ball would stop" {
+  tab = start_with_friend("Doughnut")
+  for (tone, place) in [
+    ("safe", "1.50 -3.50"),  // Fern's own copies are above and below her.
+    ("safe", "1.50 10.50"),
+    ("lost", "3.50 3.50"),  // Lina, Pip and Ravi cut these out.
+    ("lost", "-1.50 3.50"),
+    ("lost", "-1.50 0.50"),
+    ("lost", "-1.50 6.50"),
+    ("lost", "6.50 -1.50"),  // These hit a coat.
+    ("lost", "6.50 8.50"),
+  ] {
+    expect tab.count(css(".lane.{tone} .end-mark[transform='translate({place})']")) == 1
+  }
 }
 
 test "pointing at a run shows the pass and the shots that would follow" {
@@ -37,6 +53,7 @@ test "a defender sees which shots a placement would leave" {
   run_to(tab, "Jo", 10, 3)
   choose(tab, "Kick left: to Jo")
   expect tab.count(css(".trail.shot")) == 2
+  expect advice(tab) == "Jo has 2 shots. Get a defender on or beside each gold line."
   tab.click("Ravi")
   hover_square(tab, 0, 1)
   expect caption(tab) == "With Ravi here, Jo has 1 shot." and tab.count(css(".trail.shot")) == 1

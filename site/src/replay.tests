@@ -13,6 +13,8 @@ test "a goal replays as straight lines that join, and can be watched again later
   expect tab.attribute(css(".unrolled .leg:not(.shot)"), "d") == "M1.50 3.50L-0.50 3.50"
   expect tab.attribute(css(".unrolled .shot"), "d") == "M-0.50 3.50L6.50 10.50"
   expect tab.count(css(".visited")) == 3
+  expect tab.count(css(".unrolled > [transform='translate(0 0) scale(1 1)'] .fern")) == 1
+  expect tab.count(css(".unrolled > [transform='translate(-11 7) scale(1 -1)'] .jo")) == 1
   folded = "M10.50 3.50L11.00 3.00M0.00 4.00L3.00 7.00M3.00 0.00L6.50 3.50"
   expect tab.attribute(css(".inset .shot"), "d") == folded
 

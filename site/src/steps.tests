@@ -48,6 +48,7 @@ pub fn stands_on(tab: BrowserTab, child: Str, x: Int, y: Int) -> Bool {
 }
 
 pub fn heading(tab: BrowserTab) -> Text { tab.texts(css(".status-text h2")).join("") }
+pub fn advice(tab: BrowserTab) -> Text { tab.texts(css(".status-text p")).join("") }
 pub fn caption(tab: BrowserTab) -> Text { tab.texts(css(".caption p")).join("") }
 pub fn scores(tab: BrowserTab) -> List<Text> { tab.texts(css(".score b")) }
 
