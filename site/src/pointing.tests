@@ -1,5 +1,5 @@
 import test_tabs { BrowserTab, css, open_blank_tab, wait }
-import ./steps { caption, heading, pixels, stands_on, start_with_friend }
+import ./steps { caption, heading, pixels, stands_on, start_with_friend, take_spare_turns }
 
 with test_tabs
 
@@ -39,4 +39,32 @@ test "on a phone, one tap shows a move and a second makes it" {
   expect stands_on(tab, "jo", 10, 3)
   tap_square(tab, 10, 3)
   expect heading(tab) == "Reds: kick the ball"
+}
+
+test "the keys preview the last kick" {
+  tab = start_with_friend("Doughnut")
+  take_spare_turns(tab, 3)
+  tab.press_in("Jo", "enter")
+  for key in ["right", "down", "down"] { tab.press(key) }
+  expect caption(tab) == "With Jo here, Fern has no shot." and tab.count(css(".plane .shot")) == 0
+  tab.press("enter")
+  wait(2s)
+  expect caption(tab) == "This kick crosses 1 seam and reaches Jo, which ends the attack."
+}
+
+test "a first tap previews the last kick" {
+  tab = open_blank_tab()
+  tab.add_touch_screen()
+  tab.set_reduced_motion(true)
+  tab.visit("/")
+  for button in ["Doughnut", "A friend", "Kick off"] { tab.tap(button) }
+  take_spare_turns(tab, 3)
+  tap_square(tab, 9, 1)
+  tap_square(tab, 10, 3)
+  expect caption(tab) == "With Jo here, Fern has no shot. Tap again to do it."
+  expect tab.count(css(".plane .shot")) == 0
+  tap_square(tab, 10, 3)
+  tap_square(tab, 10, 3)
+  expect caption(tab)
+    == "This kick crosses 1 seam and reaches Jo, which ends the attack. Tap again to do it."
 }

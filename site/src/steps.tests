@@ -60,3 +60,12 @@ pub fn score_with_jo(tab: BrowserTab) {
   run_to(tab, "Gus", 3, 5)
   choose(tab, "Kick up right: goal!")
 }
+
+// On the Doughnut, Gus runs to and fro, while Fern kicks up and gets the ball back.
+pub fn take_spare_turns(tab: BrowserTab, turns: Int) {
+  for turn in 0..turns {
+    run_to(tab, "Gus", if turn % 2 == 0 { 3 } else { 2 }, 5)
+    choose(tab, "Kick up: to Fern")
+    choose(tab, "Stand firm")
+  }
+}
