@@ -70,12 +70,35 @@ pub view PassMarks(game: Game, preview: Intent?) {
 }
 
 fn passes_to_trace(game: Game, preview: Intent?) -> List<Pass> {
+  spec is_last_turn = game.kicks_left() == 1 and game.phase is :running | :kicking(_)
+
+  // No shot is offered that the attack has no kick left to take.
+  claim if is_last_turn {
+    every pass in result { pass.ending != :scored or needs_one_kick(game, preview, pass) }
+  }
+
+  // The last run's preview leaves out no kick that would then score.
+  claim if is_last_turn and game.phase == :running and preview is some(:run(run)) {
+    every pass in choices(game.position.after(run)) { pass.ending != :scored or result.has(pass) }
+  }
+
   position = game.position
   match preview {
     some(:kick(direction)) => [kick(position, direction)]
     some(:run(run)) if game.phase == :running => prospects(position.after(run), run.child)
     some(:run(run)) => open_shots(position.after(run))
     else => if game.phase is :kicking(_) { scoring_kicks(position) } else { open_shots(position) }
+  }
+}
+
+// Whether the child with the ball could take a shot in this turn. It may rely on a run only if none
+// has been made or pointed at.
+spec fn needs_one_kick(game: Game, preview: Intent?, shot: Pass) -> Bool {
+  position = previewed(game, preview)
+  if shot == kick(position, shot.direction) { return true }
+  if shot.position != position or game.phase != :running or preview is some(:run(_)) { return false }
+  any run in position.runs(position.attackers()) {
+    kick(position.after(run), shot.direction).ending == :scored
   }
 }
 

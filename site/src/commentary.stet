@@ -70,7 +70,8 @@ pub fn tally(goal: Goal) -> Text {
 }
 
 // Says what would come of the move that's being pointed at.
-pub fn forecast(position: Position, intent: Intent) -> Text {
+pub fn forecast(game: Game, intent: Intent) -> Text {
+  position = game.position
   match intent {
     :pick(child) => "{child.label} can run up to {longest_run} steps."
     :run(run) if run.child.team == position.attackers() => attacking_forecast(position, run)

@@ -51,7 +51,7 @@ pub view MatchStage() {
   <div class="caption" aria-live="polite">
     if pointing.preview is some(intent) {
       <p>
-        {commentary.forecast(session.game.position, intent)}
+        {commentary.forecast(session.game, intent)}
         if @is_touch and intent is :run(_) | :kick(_) { " Tap again to do it." }
       </p>
     }
