@@ -27,6 +27,11 @@ Click a child, then a square, then where to kick. Any copy of a square will do. 
 move would lead to. On a touch screen, one tap shows it and a second makes it. On the field, the arrow
 keys point and Enter chooses. A match outlasts a reload, but not the closing of its tab.
 
+With one kick left, pointing at an attacker's run counts the kicks that would then score for the child
+with the ball, and just those are gold. If there are none, any pass to the runner is drawn in white.
+Until a run is pointed at, a shot is gold only if some run would let it score. Pointing at a kick that
+reaches a teammate, or comes back to the kicker, says that it ends the attack.
+
 The brief left some things open, which were decided like this:
 
 - There's one goal for both teams, since a field with no ends has none to defend.
@@ -36,8 +41,8 @@ The brief left some things open, which were decided like this:
 
 ## The rules that it keeps
 
-The claims are in site/src/rules. Each is about calls that return, and none says that the code can't
-panic.
+The claims are in site/src, mostly in rules/. Each is about calls that return, and none says that the
+code can't panic.
 
 **Every child has one true square.**
 - Proved: each child has one square, which nobody shares and which is outside the box. A run moves
@@ -63,6 +68,13 @@ panic.
   all, the next turn can't score (defense.stet).
 - Only tested: that the page makes that placement in a match, and how it attacks. How it breaks ties
   between placements is a rule of thumb.
+
+**A preview never offers a shot that the attack has no kick left to take.**
+- Proved: in the attackers' last turn, each shot that's chosen for a gold line is one that the child
+  with the ball can score in that turn. While a run is pointed at, they're exactly the kicks that
+  would then score (chalk.stet).
+- Only tested: what's said about them, and the shots that are shown in earlier turns or to the
+  defenders. Those come from the opponent's list, which can have a shot too many.
 
 It's also proved that a move that isn't allowed changes nothing, that an attack has at most four
 kicks, and that a goal is counted just when a kick scores (game.stet). The order of turns, whose goal

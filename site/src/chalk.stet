@@ -5,10 +5,10 @@ import ./drawing/trails { Lane, Trail }
 import ./intent { Intent, shortest_runs }
 import ./rules/field { Direction, Square, height, width }
 import ./rules/game { Game }
-import ./rules/pass { Pass, choices, kick, obstacle, pass_to }
-import ./rules/position { Position }
+import ./rules/pass { Pass, choices, kick, obstacle, pass_to, scoring_kicks }
+import ./rules/position { Position, Run }
 import ./rules/teams { Child }
-import ./rules/threats { shot_toward }
+import ./rules/threats { open_shots }
 
 pub fn previewed(game: Game, preview: Intent?) -> Position {
   if preview is some(:run(run)) { game.position.after(run) } else { game.position }
@@ -74,7 +74,9 @@ fn passes_to_trace(game: Game, preview: Intent?) -> List<Pass> {
 
   // No shot is offered that the attack has no kick left to take.
   claim if is_last_turn {
-    every pass in result { pass.ending != :scored or needs_one_kick(game, preview, pass) }
+    every pass in result {
+      pass.ending != :scored or needs_one_kick(game, preview, pass)
+    }
   }
 
   // The last run's preview leaves out no kick that would then score.
@@ -85,9 +87,9 @@ fn passes_to_trace(game: Game, preview: Intent?) -> List<Pass> {
   position = game.position
   match preview {
     some(:kick(direction)) => [kick(position, direction)]
-    some(:run(run)) if game.phase == :running => prospects(position.after(run), run.child)
-    some(:run(run)) => open_shots(position.after(run))
-    else => if game.phase is :kicking(_) { scoring_kicks(position) } else { open_shots(position) }
+    some(:run(run)) if game.phase == :defending => open_shots(position.after(run))
+    some(:run(run)) => prospects(game, run)
+    else => game.shots_on_offer()
   }
 }
 
@@ -96,25 +98,21 @@ fn passes_to_trace(game: Game, preview: Intent?) -> List<Pass> {
 spec fn needs_one_kick(game: Game, preview: Intent?, shot: Pass) -> Bool {
   position = previewed(game, preview)
   if shot == kick(position, shot.direction) { return true }
-  if shot.position != position or game.phase != :running or preview is some(:run(_)) { return false }
+  if shot.position != position or game.phase != :running or preview is some(:run(_)) {
+    return false
+  }
+
   any run in position.runs(position.attackers()) {
     kick(position.after(run), shot.direction).ending == :scored
   }
 }
 
 // An attacker's run leads to a goal at once, or else to a pass to them and the shots that they'd
-// have.
-fn prospects(position: Position, runner: Child) -> List<Pass> {
+// have in the next turn, if there is one.
+fn prospects(game: Game, run: Run) -> List<Pass> {
+  position = game.position.after(run)
   goals = scoring_kicks(position)
   if not goals.is_empty() { return goals }
-  pass = pass_to(position, runner) else return []
-  [pass] + open_shots(position.held_by(runner))
-}
-
-fn scoring_kicks(position: Position) -> List<Pass> {
-  choices(position).filter(pass => pass.ending == :scored)
-}
-
-fn open_shots(position: Position) -> List<Pass> {
-  Direction.all.filter_map(direction => shot_toward(position, direction))
+  pass = pass_to(position, run.child) else return []
+  if game.is_last_turn() { [pass] } else { [pass] + open_shots(position.held_by(run.child)) }
 }

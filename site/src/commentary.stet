@@ -1,7 +1,7 @@
 // What the page says about the match.
 import ./intent { Intent, Mistake }
 import ./rules/game { Game, Goal }
-import ./rules/pass { Pass, choices, kick, pass_to }
+import ./rules/pass { Pass, choices, kick, pass_to, scoring_kicks }
 import ./rules/position { Position, Run, longest_run }
 import ./rules/threats { shots }
 
@@ -36,7 +36,7 @@ fn verdict(pass: Pass) -> Text {
 
 pub fn advice(game: Game) -> Text {
   holder = game.position.holder.label
-  open = shots(game.position).size
+  open = game.shots_on_offer().size
   can_score = choices(game.position).any(pass => pass.ending == :scored)
   match game.phase {
     :running if open > 0 =>
@@ -74,27 +74,32 @@ pub fn forecast(game: Game, intent: Intent) -> Text {
   position = game.position
   match intent {
     :pick(child) => "{child.label} can run up to {longest_run} steps."
+    :run(run) if game.is_last_turn() =>
+      holder_forecast(position, run, scoring_kicks(position.after(run)).size)
     :run(run) if run.child.team == position.attackers() => attacking_forecast(position, run)
-    :run(run) =>
-      "With {run.child.label} here, {position.holder.label} has {shot_count(position.after(run))}."
-    :kick(direction) => pass_forecast(kick(position, direction))
+    :run(run) => holder_forecast(position, run, shots(position.after(run)).size)
+    :kick(direction) => pass_forecast(kick(position, direction), game.is_last_turn())
     :mistake(mistake) => explanation(mistake)
   }
+}
+
+fn holder_forecast(position: Position, run: Run, count: Int) -> Text {
+  "With {run.child.label} here, {position.holder.label} has {shot_count(count)}."
 }
 
 fn attacking_forecast(position: Position, run: Run) -> Text {
   after = position.after(run)
   if pass_to(after, run.child) is none { return "No pass can reach {run.child.label} here." }
 
-  "{run.child.label} can take a pass here, and would have {shot_count(after.held_by(run.child))}."
+  count = shots(after.held_by(run.child)).size
+  "{run.child.label} can take a pass here, and would have {shot_count(count)}."
 }
 
-fn shot_count(position: Position) -> Text {
-  count = shots(position).size
+fn shot_count(count: Int) -> Text {
   if count == 0 { "no shot" } else { count.with_noun("shot", "shots") }
 }
 
-fn pass_forecast(pass: Pass) -> Text {
+fn pass_forecast(pass: Pass, is_last: Bool) -> Text {
   route = if pass.seams() == 0 {
     ""
   } else {
@@ -110,7 +115,8 @@ fn pass_forecast(pass: Pass) -> Text {
     :ran_out => "reaches nobody"
   }
 
-  "This kick{route} {ending}."
+  warning = if is_last and pass.ending is :received(_) { ", which ends the attack" } else { "" }
+  "This kick{route} {ending}{warning}."
 }
 
 fn explanation(mistake: Mistake) -> Text {

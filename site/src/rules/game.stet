@@ -2,9 +2,10 @@
 import json { Json }
 import ./field { Direction, Gluing }
 import ./line_up
-import ./pass { Pass, kick }
+import ./pass { Pass, kick, scoring_kicks }
 import ./position { Position, Run }
 import ./teams { Child, Team }
+import ./threats { open_shots }
 
 pub const kicks_per_attack = 4
 pub const goals_to_win = 3
@@ -36,6 +37,20 @@ pub fn Game.starting_at(position: Position) -> Game { Game { position } }
 pub fn Game.score(self, team: Team) -> Int { @goals.count(goal => goal.scorer().team == team) }
 pub fn Game.winner(self) -> Team? { Team.all.first_where(team => @score(team) >= goals_to_win) }
 pub fn Game.kicks_left(self) -> Int { kicks_per_attack - @passes.size }
+
+// Whether the attackers are to move, and won't have another turn in this attack.
+pub fn Game.is_last_turn(self) -> Bool { @kicks_left() == 1 and @phase is :running | :kicking(_) }
+
+// The shots that the child with the ball has, as things stand.
+pub fn Game.shots_on_offer(self) -> List<Pass> {
+  if @phase is :kicking(_) { return scoring_kicks(@position) }
+  if not @is_last_turn() { return open_shots(@position) }
+
+  // The one run that's left can't take both teammates out of a shot's way.
+  runs = @position.runs(@position.attackers())
+  open_shots(@position)
+    .filter(shot => runs.any(run => kick(@position.after(run), shot.direction).ending == :scored))
+}
 
 pub fn Game.team_to_move(self) -> Team? {
   match @phase {

@@ -68,6 +68,10 @@ pub fn choices(position: Position) -> List<Pass> {
   Direction.all.map(direction => kick(position, direction))
 }
 
+pub fn scoring_kicks(position: Position) -> List<Pass> {
+  choices(position).filter(pass => pass.ending == :scored)
+}
+
 // The shortest pass that would reach a child.
 pub fn pass_to(position: Position, child: Child) -> Pass? {
   choices(position).filter(pass => pass.ending == :received(child)).min_by(pass => pass.length)

@@ -17,6 +17,7 @@ spec fn is_open(position: Position, direction: Direction, length: Int) -> Bool {
 pub fn shot_toward(position: Position, direction: Direction) -> Pass? {
   claim (result is none)
     == every length in 1..=longest_pass { not is_open(position, direction, length) }
+  claim if result is some(shot) { shot.position == position }
 
   for length in 1..=longest_pass {
     square = position.ahead(direction, length)
@@ -36,6 +37,10 @@ pub fn shots(position: Position) -> List<Direction> {
   }
 
   Direction.all.filter(direction => shot_toward(position, direction) is not none)
+}
+
+pub fn open_shots(position: Position) -> List<Pass> {
+  Direction.all.filter_map(direction => shot_toward(position, direction))
 }
 
 // Whichever attacker runs, a kick that then scores was among the shots, however many seams it
