@@ -28,6 +28,25 @@ test "each of the eight lanes is marked where the ball would stop" {
   }
 }
 
+test "a lane that stops beyond the copies is marked on the true field" {
+  tab = start_with_friend("Cross-cap")
+  tab.click("See all copies")
+  expect tab.count(css(".lane .end-mark")) == 8
+  for (tone, place, mark) in [
+    // This reaches the copy of Gus on (13, 15), which isn't drawn.
+    ("safe", "2.50 5.50", "circle"),
+    ("safe", "1.50 8.50", "circle"),
+    ("lost", "11.50 -6.50", "path"),  // This is in the top row of the copies.
+    ("lost", "-1.50 0.50", "path"),
+    ("lost", "1.50 0.50", "path"),
+    ("lost", "-1.50 3.50", "path"),
+    ("lost", "3.50 3.50", "path"),
+    ("lost", "-4.50 9.50", "path"),
+  ] {
+    expect tab.count(css(".lane.{tone} .end-mark[transform='translate({place})'] {mark}")) == 1
+  }
+}
+
 test "pointing at a run shows the pass and the shots that would follow" {
   tab = start_with_friend("Klein bottle")
   tab.click("Jo")
