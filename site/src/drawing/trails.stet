@@ -1,4 +1,5 @@
 // The line that a pass leaves, either straight out over the copies or folded onto the true field.
+import ../rules/field { Point, height, width }
 import ../rules/pass { Pass }
 import ./plane { Spot, fold_from, fold_spot, middle_of }
 
@@ -55,11 +56,30 @@ fn tone(pass: Pass) -> Literal {
   }
 }
 
+fn marked_end(pass: Pass) -> Point {
+  // The mark can be seen, and is on the square where the ball stops or on a copy of it.
+  claim is_in_picture(result) and pass.position.gluing.fold(result) == pass.last_square()
+
+  // It's at the end of the lane if that can be seen, and otherwise on the true field.
+  spec tip = pass.point_at(pass.length)
+  claim if is_in_picture(tip) {
+    result == tip
+  } else {
+    0 <= result.x < width and 0 <= result.y < height
+  }
+
+  pass.point_at(pass.length)
+}
+
+spec fn is_in_picture(point: Point) -> Bool {
+  -width <= point.x < 2 * width and -height <= point.y < 2 * height
+}
+
 // One of the ways that the ball could go.
 pub view Lane(pass: Pass) {
   <g class="lane {tone(pass)}">
     <path d={straight_path(pass, F64(pass.length))}/>
-    <EndMark pass={pass} spot={spot_along(pass, F64(pass.length))}/>
+    <EndMark pass={pass} spot={middle_of(marked_end(pass))}/>
   </g>
 }
 
