@@ -76,6 +76,11 @@ code can't panic.
 - Only tested: what's said about them, and the shots that are shown in earlier turns or to the
   defenders. Those come from the opponent's list, which can have a shot too many.
 
+**Every lane's end is marked somewhere on the fields that are drawn.**
+- Proved: the place for a lane's mark is its end, if that's on one of the nine fields, and otherwise
+  the true square where the ball stops (drawing/trails.stet).
+- Only tested: that the right mark is drawn there. One on a copy may need "See all copies" to be seen.
+
 It's also proved that a move that isn't allowed changes nothing, that an attack has at most four
 kicks, and that a goal is counted just when a kick scores (game.stet). The order of turns, whose goal
 it is, saving, and all that's drawn or said are only tested.

@@ -3,8 +3,8 @@ import ../rules/field { Gluing, Tile, height, width }
 import ./plane { tile_transform, tiles_between }
 import ./scenery { Ground, Seams }
 
-const neighbors = tiles_between(Tile { column: -1, row: -1 }, Tile { column: 1, row: 1 })
-  .filter(tile => tile != Tile { column: 0, row: 0 })
+pub const drawn_tiles = tiles_between(Tile { column: -1, row: -1 }, Tile { column: 1, row: 1 })
+const neighbors = drawn_tiles.filter(tile => tile != Tile { column: 0, row: 0 })
 
 // The marks and the players appear in every copy. The lines are drawn once, and run across them
 // all.

@@ -1,6 +1,7 @@
 // The line that a pass leaves, either straight out over the copies or folded onto the true field.
 import ../rules/field { Point, height, width }
 import ../rules/pass { Pass }
+import ./copies { drawn_tiles }
 import ./plane { Spot, fold_from, fold_spot, middle_of }
 
 // Where the ball is on the plane after rolling some way, which needn't be a whole number of steps.
@@ -68,7 +69,8 @@ fn marked_end(pass: Pass) -> Point {
     0 <= result.x < width and 0 <= result.y < height
   }
 
-  pass.point_at(pass.length)
+  end = pass.point_at(pass.length)
+  if drawn_tiles.has(end.tile()) { end } else { pass.last_square().point() }
 }
 
 spec fn is_in_picture(point: Point) -> Bool {
