@@ -70,11 +70,12 @@ code can't panic.
   between placements is a rule of thumb.
 
 **A preview never offers a shot that the attack has no kick left to take.**
-- Proved: in the attackers' last turn, each shot that's chosen for a gold line is one that the child
-  with the ball can score in that turn. While a run is pointed at, they're exactly the kicks that
-  would then score (chalk.stet).
-- Only tested: what's said about them, and the shots that are shown in earlier turns or to the
-  defenders. Those come from the opponent's list, which can have a shot too many.
+- Proved: in the attackers' last turn, each shot that's chosen for a solid gold line is one that the
+  child with the ball can score in that turn. While a run is pointed at, they're exactly the kicks
+  that would then score (chalk.stet).
+- Only tested: the words, the dotted lanes, and that no shot is left out before a run is pointed at.
+  So are the shots that are shown in earlier turns or to the defenders. Those come from the
+  opponent's list, which can have a shot too many.
 
 **Every lane's end is marked somewhere on the fields that are drawn.**
 - Proved: the place for a lane's mark is its end, if that's on one of the nine fields, and otherwise
@@ -83,7 +84,7 @@ code can't panic.
 
 It's also proved that a move that isn't allowed changes nothing, that an attack has at most four
 kicks, and that a goal is counted just when a kick scores (game.stet). The order of turns, whose goal
-it is, saving, and all that's drawn or said are only tested.
+it is, saving, and all else that's drawn or said are only tested.
 
 ## The code
 
