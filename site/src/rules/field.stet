@@ -4,6 +4,7 @@
 // that copies of the field cover, where every pass is a straight line. `fold` finds the Square that
 // a Point is a copy of.
 import json { Json }
+import ./seams
 
 pub const width = 11
 pub const height = 7
@@ -86,6 +87,8 @@ pub fn Gluing.along(self, from: Square, direction: Direction, steps: Int) -> Squ
 
 // Whether two squares share an edge. That edge may be part of a seam.
 pub fn Gluing.are_beside(self, a: Square, b: Square) -> Bool {
+  claim result == seams.touch(self, a, b)
+
   @along(a, :up, 1) == b
     or @along(a, :down, 1) == b
     or @along(a, :left, 1) == b

@@ -2,6 +2,7 @@
 import ./field { Direction, Point, Square }
 import ./goal
 import ./position { Position }
+import ./seams { touch }
 import ./teams { Child }
 
 pub const longest_pass = 12
@@ -18,8 +19,28 @@ fn intercepts(position: Position, child: Child, square: Square) -> Bool {
   child.team == position.defenders() and (own == square or position.gluing.are_beside(own, square))
 }
 
+// The rule that `intercepts` has to keep. It has its own way to tell the teams apart and to find
+// what's beside a child, so that one slip can't change both.
+spec fn guards(position: Position, child: Child, square: Square) -> Bool {
+  own = position.square_of(child)
+  child.team != position.holder.team and (own == square or touch(position.gluing, own, square))
+}
+
 // What would stop a ball on this square. A defender beats a teammate to it.
 pub fn obstacle(position: Position, square: Square) -> Ending? {
+  spec is_guarded = any child: Child { guards(position, child, square) }
+  spec is_empty = every child: Child { position.square_of(child) != square }
+  claim (result is some(:intercepted(_))) == is_guarded
+  claim match result {
+    some(:intercepted(child)) => guards(position, child, square)
+    some(:received(child)) =>
+      child.team == position.holder.team and position.square_of(child) == square
+    some(:scored) => is_empty and goal.is_between_coats(square)
+    some(:hit_coat) => is_empty and goal.is_coat(square)
+    some(:ran_out) => false
+    none => is_empty and not goal.is_between_coats(square) and not goal.is_coat(square)
+  }
+
   if Child.all.first_where(child => intercepts(position, child, square)) is some(defender) {
     return :intercepted(defender)
   }
@@ -63,8 +84,17 @@ pub proof fn never_slips_by(position: Position, direction: Direction, child: Chi
   prove intercepts(position, child, ball)
 }
 
+// A ball is only ever lost to one of the other team, on their own square or one that touches it.
+pub proof fn is_only_cut_out_in_reach(position: Position, direction: Direction) {
+  spec pass = kick(position, direction)
+  claim if pass.ending is :intercepted(child) { guards(position, child, pass.last_square()) }
+}
+
 // The eight passes that the child with the ball could make.
 pub fn choices(position: Position) -> List<Pass> {
+  claim result.size == 8
+  claim every direction: Direction { result.has(kick(position, direction)) }
+
   Direction.all.map(direction => kick(position, direction))
 }
 

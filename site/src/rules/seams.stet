@@ -60,3 +60,12 @@ pub proof fn crosses_each_seam(gluing: Gluing, from: Square, direction: Directio
     one_step_agrees(gluing, before, from.point().toward(direction, steps), direction)
   }
 }
+
+// Two squares touch if they're next to each other in a row or a column, or face each other across a
+// seam. Meeting at a corner doesn't count.
+pub spec fn touch(gluing: Gluing, a: Square, b: Square) -> Bool {
+  (across, down) = ((a.x - b.x).abs(), (a.y - b.y).abs())
+  rows_join = if gluing.twists_ends { a.y + b.y == height - 1 } else { down == 0 }
+  columns_join = if gluing.twists_sides { a.x + b.x == width - 1 } else { across == 0 }
+  across + down == 1 or (across == width - 1 and rows_join) or (down == height - 1 and columns_join)
+}
