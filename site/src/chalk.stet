@@ -84,6 +84,14 @@ fn passes_to_trace(game: Game, preview: Intent?) -> List<Pass> {
     every pass in choices(game.position.after(run)) { pass.ending != :scored or result.has(pass) }
   }
 
+  // Until a move is pointed at, the lines are the shots that the advice counts.
+  claim if preview is none | some(:pick(_)) | some(:mistake(_)) { result == game.shots_on_offer() }
+
+  // A defender sees the shots that their run would leave.
+  claim if game.phase == :defending and preview is some(:run(run)) {
+    result == open_shots(game.position.after(run))
+  }
+
   position = game.position
   match preview {
     some(:kick(direction)) => [kick(position, direction)]

@@ -43,6 +43,12 @@ pub fn Game.is_last_turn(self) -> Bool { @kicks_left() == 1 and @phase is :runni
 
 // The shots that the child with the ball has, as things stand.
 pub fn Game.shots_on_offer(self) -> List<Pass> {
+  claim if @phase is :kicking(_) {
+    result == scoring_kicks(@position)
+  } else if @phase != :running or @kicks_left() > 1 {
+    result == open_shots(@position)
+  }
+
   if @phase is :kicking(_) { return scoring_kicks(@position) }
   if not @is_last_turn() { return open_shots(@position) }
 
@@ -50,6 +56,21 @@ pub fn Game.shots_on_offer(self) -> List<Pass> {
   runs = @position.runs(@position.attackers())
   open_shots(@position)
     .filter(shot => runs.any(run => kick(@position.after(run), shot.direction).ending == :scored))
+}
+
+// Before the attackers' run, no shot is left out that it could make good.
+pub proof fn offers_every_shot(game: Game, run: Run, direction: Direction) {
+  require game.phase == :running and game.allows(:run(run))
+
+  spec shot = kick(game.position.after(run), direction)
+
+  require shot.ending == :scored
+
+  claim game.shots_on_offer().has(Pass { ..shot, position: game.position })
+
+  threats.no_shot_is_missed(game.position, run, direction)
+  prove open_shots(game.position).has(Pass { ..shot, position: game.position })
+  prove game.position.runs(game.position.attackers()).has(run)
 }
 
 pub fn Game.team_to_move(self) -> Team? {

@@ -94,11 +94,20 @@ pub proof fn is_only_cut_out_in_reach(position: Position, direction: Direction) 
 pub fn choices(position: Position) -> List<Pass> {
   claim result.size == 8
   claim every direction: Direction { result.has(kick(position, direction)) }
+  claim every pass in result { pass == kick(position, pass.direction) }
 
   Direction.all.map(direction => kick(position, direction))
 }
 
 pub fn scoring_kicks(position: Position) -> List<Pass> {
+  claim every pass in result {
+    pass == kick(position, pass.direction) and pass.ending == :scored
+  }
+
+  claim every direction: Direction {
+    kick(position, direction).ending != :scored or result.has(kick(position, direction))
+  }
+
   choices(position).filter(pass => pass.ending == :scored)
 }
 

@@ -5,6 +5,12 @@ import ./pass { Pass, kick, longest_pass, obstacle }
 import ./position { Position, Run }
 
 fn can_be_cleared(position: Position, square: Square) -> Bool {
+  claim result == match obstacle(position, square) {
+    none => true
+    some(:received(_)) => square != position.ball()
+    else => false
+  }
+
   ending = obstacle(position, square) else return true
   ending is :received(child) and child != position.holder
 }
@@ -17,7 +23,12 @@ spec fn is_open(position: Position, direction: Direction, length: Int) -> Bool {
 pub fn shot_toward(position: Position, direction: Direction) -> Pass? {
   claim (result is none)
     == every length in 1..=longest_pass { not is_open(position, direction, length) }
-  claim if result is some(shot) { shot.position == position }
+  claim if result is some(shot) {
+    shot.position == position
+      and shot.direction == direction
+      and shot.ending == :scored
+      and is_open(position, direction, shot.length)
+  }
 
   for length in 1..=longest_pass {
     square = position.ahead(direction, length)
@@ -36,21 +47,31 @@ pub fn shots(position: Position) -> List<Direction> {
     result.has(direction) == (shot_toward(position, direction) is not none)
   }
 
+  claim result.size
+    == Direction.all.count(direction => shot_toward(position, direction) is not none)
+
   Direction.all.filter(direction => shot_toward(position, direction) is not none)
 }
 
+// The shots that a person is shown are the ones that the page checks, once each.
 pub fn open_shots(position: Position) -> List<Pass> {
+  claim result.map(shot => shot.direction) == shots(position)
+  claim every shot in result { shot_toward(position, shot.direction) == shot }
+
   Direction.all.filter_map(direction => shot_toward(position, direction))
 }
 
 // Whichever attacker runs, a kick that then scores was among the shots, however many seams it
-// crosses.
+// crosses. It goes in just where that shot ends.
 pub proof fn no_shot_is_missed(position: Position, run: Run, direction: Direction) {
   require run.child.team == position.attackers() and position.allows(run)
 
   spec moved = position.after(run)
   spec pass = kick(moved, direction)
   claim if pass.ending == :scored { shots(position).has(direction) }
+  claim if pass.ending == :scored {
+    shot_toward(position, direction) == Pass { ..pass, position }
+  }
 
   if pass.ending == :scored {
     prove every steps in 1..pass.length {
