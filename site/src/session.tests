@@ -1,5 +1,7 @@
 import json
 import test_tabs { BrowserTab, becomes_true, css, open_tab, wait }
+import ./rules/position { Run }
+import ./rules/threats { open_shots }
 import ./steps { choose, click_square, heading, run_to, scores, stands_on, start }
 
 with test_tabs
@@ -55,6 +57,20 @@ fn open_saved(text: Str) -> BrowserTab {
   tab.store(:tab, "match", text)
   tab.reload()
   tab
+}
+
+test "at every skill and on every gluing, one of the page's children closes two wrapped shots" {
+  // Jo takes a pass on (10, 3), and Pip stands between her and the goal.
+  moves: List<Move> = [:run(Run { child: :jo, dx: 1, dy: 2 }), :kick(:left)]
+  before = History { gluing: each(Gluing.all), skill: each(Skill.all), moves }
+  expect open_shots(before.game().position).count(shot => shot.seams() > 0) == 2
+
+  tab = open_saved(json.encode(before))
+  expect tab.count(css(".trail.shot")) == 2
+  expect becomes_true(5s, () => heading(tab) == "Reds: move a child")
+  expect tab.count(css(".plane .shot")) == 0
+  starts = [("lina", 4, 3), ("pip", 8, 3), ("ravi", 9, 6)]
+  expect starts.count(((child, x, y)) => stands_on(tab, child, x, y)) == 2
 }
 
 test "a saved match that can't be read leaves the first screen" {

@@ -3,7 +3,7 @@ import json { Json }
 import random { Rng }
 import ./defense { place_defender }
 import ./game { Game, Move }
-import ./pass { Pass, choices }
+import ./pass { Pass, choices, kick, scoring_kicks }
 import ./position { Position, Run }
 import ./threats { shots }
 
@@ -22,6 +22,22 @@ const worth_of_unstoppable = 100
 
 // The seed chooses among attacking moves that are equally good.
 pub fn choose_move(game: Game, skill: Skill, seed: Int) -> Move {
+  claim game.allows(result) or game.winner() is not none
+  claim result != :take_back
+
+  // Whatever its skill, it defends by the placement that defense.stet makes its claims about.
+  claim if game.phase == :defending {
+    match place_defender(game.position) {
+      some(run) => result == :run(run)
+      none => result == :stand_firm
+    }
+  }
+
+  // If it can score with this kick, it does.
+  claim if game.phase is :kicking(_) and not scoring_kicks(game.position).is_empty() {
+    result is :kick(direction) and kick(game.position, direction).ending == :scored
+  }
+
   var rng = random.new(seed)
   match game.phase {
     :running => :run(best_run(game.position, skill, edit rng))
@@ -39,12 +55,17 @@ fn best_run(position: Position, skill: Skill, edit rng: Rng) -> Run {
 }
 
 fn best_pass(position: Position, skill: Skill, edit rng: Rng) -> Pass {
+  claim result == kick(position, result.direction)
+  claim result.ending == :scored or scoring_kicks(position).is_empty()
+
   var passes = choices(position)
   rng.shuffle(edit passes)
   passes.max_by(pass => worth(pass, skill)) else panic("there are always eight passes")
 }
 
 fn worth(pass: Pass, skill: Skill) -> Int {
+  claim if pass.ending == :scored { result == worth_of_goal } else { result < worth_of_goal }
+
   match pass.ending {
     :scored => worth_of_goal
     :received(teammate) => 1 + promise(pass.position.held_by(teammate), skill)
