@@ -3,7 +3,7 @@ import ./field { Direction, Square }
 import ./goal
 import ./pass { kick, longest_pass, obstacle }
 import ./position { Position, Run }
-import ./threats { shots }
+import ./threats { can_be_taken, shots }
 
 // No defender can get between the goal and a child who stands right in front of the box.
 const cost_of_point_blank = 15
@@ -20,11 +20,27 @@ pub fn place_defender(position: Position) -> Run? {
     if is_defender_run(position, run) { shots_left <= shots(position.after(run)).size }
   }
 
+  // A shot that nobody could take is never closed in place of one that they could.
+  spec is_beaten = can_score(placed(position, result))
+  claim if is_beaten and not can_score(position) { shots_left < shots(position).size }
+  claim every run: Run {
+    if is_beaten and is_defender_run(position, run) and not can_score(position.after(run)) {
+      shots_left < shots(position.after(run)).size
+    }
+  }
+
   var best: Run? = none, least = danger(position)
   runs = position.runs(position.defenders())
   for i, run in runs {
     invariant least.0 == shots(placed(position, best)).size
     invariant every tried in runs[..i] { least.0 <= shots(position.after(tried)).size }
+    invariant least.1 == can_score(placed(position, best))
+    invariant if least.1 and not can_score(position) { least.0 < shots(position).size }
+    invariant every tried in runs[..i] {
+      if least.1 and not can_score(position.after(tried)) {
+        least.0 < shots(position.after(tried)).size
+      }
+    }
 
     risk = danger(position.after(run))
     if risk < least {
@@ -49,16 +65,51 @@ pub proof fn saves_what_it_can(position: Position, save: Run, run: Run, directio
   threats.no_shot_is_missed(defended, run, direction)
 }
 
+// If a run or standing firm would stop every goal, the next turn doesn't score, even if that save
+// leaves a shot on the list because both teammates stand in it. Two such shots are left to a test.
+pub proof fn is_not_decoyed(position: Position, save: Run?, run: Run, direction: Direction) {
+  require if save is some(saving_run) { is_defender_run(position, saving_run) }
+  require is_safe(placed(position, save)) and shots(placed(position, save)).size <= 1
+
+  spec defended = placed(position, place_defender(position))
+
+  require run.child.team == defended.attackers() and defended.allows(run)
+
+  claim kick(defended.after(run), direction).ending != :scored
+
+  prove not can_score(placed(position, save))
+  prove not can_score(defended)
+  threats.no_shot_is_missed(defended, run, direction)
+  prove defended.runs(defended.attackers()).has(run)
+}
+
 spec fn is_defender_run(position: Position, run: Run) -> Bool {
   run.child.team == position.defenders() and position.allows(run)
+}
+
+// Whoever runs in the attackers' next turn, no kick then scores.
+spec fn is_safe(position: Position) -> Bool {
+  every run: Run {
+    every direction: Direction {
+      if run.child.team == position.holder.team and position.allows(run) {
+        kick(position.after(run), direction).ending != :scored
+      }
+    }
+  }
 }
 
 spec fn placed(position: Position, choice: Run?) -> Position {
   if choice is some(run) and position.allows(run) { position.after(run) } else { position }
 }
 
-// Open shots matter most, and the rest only breaks ties.
-fn danger(position: Position) -> (Int, Int) { (shots(position).size, exposure(position)) }
+// Open shots matter most, and then whether any of them can be taken. The rest only breaks ties.
+fn danger(position: Position) -> (Int, Bool, Int) {
+  (shots(position).size, can_score(position), exposure(position))
+}
+
+fn can_score(position: Position) -> Bool {
+  shots(position).any(direction => can_be_taken(position, direction))
+}
 
 // How much of the field has a clear line to the goal, which is what the next pass could use.
 fn exposure(position: Position) -> Int {

@@ -29,3 +29,39 @@ test "the page isn't fooled by a teammate who stands in a shot's way and then st
     expect Direction.all.all(direction => kick(position.after(run), direction).ending != :scored)
   }
 }
+
+// Each has two shots, and only one can be closed. Gus and Jo are both in the way of one of them.
+test "the page closes the shot that can be taken, and not one that two teammates stand in" {
+  (gluing, reds, blues) = each(
+    (Gluing.plain, [at(10, 2), at(3, 2), at(1, 2)], [at(3, 4), at(3, 5), at(0, 6)]),
+    (Gluing.twisted_sides, [at(2, 3), at(10, 3), at(0, 3)], [at(0, 0), at(2, 0), at(1, 1)]),
+  )
+  decoyed = arrange(gluing, reds, blues)
+  expect shots(decoyed) == [:left, :right]
+  position = defended(decoyed)
+  expect shots(position).size == 1
+  for run in position.runs(:red) {
+    expect Direction.all.all(direction => kick(position.after(run), direction).ending != :scored)
+  }
+}
+
+fn concedes(position: Position) -> Bool {
+  position.runs(:red).any(run => not pass.scoring_kicks(position.after(run)).is_empty())
+}
+
+// These are the only ways for Gus and Jo to stand in two shots at once.
+test "two decoys at once cost the page no goal" (blues: [Square; 3]) {
+  for (gluing, reds) in [
+    (Gluing.plain, [at(6, 0), at(8, 2), at(4, 2)]),
+    (Gluing.plain, [at(6, 0), at(8, 5), at(4, 5)]),
+    (Gluing.plain, [at(6, 6), at(8, 1), at(4, 1)]),
+    (Gluing.plain, [at(6, 6), at(8, 4), at(4, 4)]),
+    (Gluing.twisted_both, [at(6, 0), at(8, 6), at(10, 4)]),
+    (Gluing.twisted_both, [at(6, 6), at(8, 0), at(10, 2)]),
+  ] {
+    squares = [reds[0], reds[1], reds[2], blues[0], blues[1], blues[2]]
+    position = Position.arranged(gluing, :fern, squares) else continue
+    expect not concedes(defended(position))
+      or (concedes(position) and position.runs(:blue).all(run => concedes(position.after(run))))
+  }
+}

@@ -5,7 +5,7 @@ import ./line_up
 import ./pass { Pass, kick, scoring_kicks }
 import ./position { Position, Run }
 import ./teams { Child, Team }
-import ./threats { open_shots }
+import ./threats { can_be_taken, open_shots }
 
 pub const kicks_per_attack = 4
 pub const goals_to_win = 3
@@ -51,11 +51,7 @@ pub fn Game.shots_on_offer(self) -> List<Pass> {
 
   if @phase is :kicking(_) { return scoring_kicks(@position) }
   if not @is_last_turn() { return open_shots(@position) }
-
-  // The one run that's left can't take both teammates out of a shot's way.
-  runs = @position.runs(@position.attackers())
-  open_shots(@position)
-    .filter(shot => runs.any(run => kick(@position.after(run), shot.direction).ending == :scored))
+  open_shots(@position).filter(shot => can_be_taken(@position, shot.direction))
 }
 
 // Before the attackers' run, no shot is left out that it could make good.

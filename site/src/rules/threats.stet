@@ -61,6 +61,12 @@ pub fn open_shots(position: Position) -> List<Pass> {
   Direction.all.filter_map(direction => shot_toward(position, direction))
 }
 
+// Whether some run lets a kick score. One run can't take both teammates out of a shot's way.
+pub fn can_be_taken(position: Position, direction: Direction) -> Bool {
+  position.runs(position.attackers())
+    .any(run => kick(position.after(run), direction).ending == :scored)
+}
+
 // Whichever attacker runs, a kick that then scores was among the shots, however many seams it
 // crosses. It goes in just where that shot ends.
 pub proof fn no_shot_is_missed(position: Position, run: Run, direction: Direction) {
