@@ -31,11 +31,50 @@ pub type Game {
   claim @passes.size <= kicks_per_attack
   claim @passes.size < kicks_per_attack or @phase == :attack_over
 
-pub fn Game.new(gluing: Gluing) -> Game { Game.starting_at(line_up.for_attack(gluing, 0)) }
-pub fn Game.starting_at(position: Position) -> Game { Game { position } }
+  // The teams attack by turns, and the Reds go first.
+  claim @attack >= 0 and (@position.holder.team == :red) == (@attack % 2 == 0)
+  claim if @phase is :kicking(before_run) {
+    before_run.gluing == @position.gluing and before_run.holder == @position.holder
+  }
 
-pub fn Game.score(self, team: Team) -> Int { @goals.count(goal => goal.scorer().team == team) }
-pub fn Game.winner(self) -> Team? { Team.all.first_where(team => @score(team) >= goals_to_win) }
+  // Play stops as soon as a team has its third goal.
+  claim every team: Team {
+    goals_for(@goals, team) < goals_to_win or @phase == :attack_over
+  }
+  claim every team: Team { goals_for(@goals, team) <= goals_to_win }
+  claim goals_for(@goals, :red) < goals_to_win or goals_for(@goals, :blue) < goals_to_win
+
+spec fn goals_for(goals: [Goal], team: Team) -> Int {
+  goals.count(goal => goal.shot.position.holder.team == team)
+}
+
+pub fn Game.new(gluing: Gluing) -> Game {
+  claim result.position.gluing == gluing and result.phase == :running and result.attack == 0
+  claim result.passes.is_empty() and result.goals.is_empty()
+
+  Game.starting_at(line_up.for_attack(gluing, 0))
+}
+
+pub fn Game.starting_at(position: Position) -> Game {
+  require position.attackers() == :red
+
+  Game { position }
+}
+
+pub fn Game.score(self, team: Team) -> Int {
+  claim result == goals_for(@goals, team)
+
+  @goals.count(goal => goal.scorer().team == team)
+}
+
+pub fn Game.winner(self) -> Team? {
+  claim every team: Team {
+    (result == team) == (goals_for(@goals, team) == goals_to_win)
+  }
+
+  Team.all.first_where(team => @score(team) >= goals_to_win)
+}
+
 pub fn Game.kicks_left(self) -> Int { kicks_per_attack - @passes.size }
 
 // Whether the attackers are to move, and won't have another turn in this attack.
@@ -70,6 +109,9 @@ pub proof fn offers_every_shot(game: Game, run: Run, direction: Direction) {
 }
 
 pub fn Game.team_to_move(self) -> Team? {
+  claim (result is none) == (@phase == :attack_over)
+  claim if result is some(team) { (team != @position.holder.team) == (@phase == :defending) }
+
   match @phase {
     :running | :kicking(_) => @position.attackers()
     :defending => @position.defenders()
@@ -78,6 +120,16 @@ pub fn Game.team_to_move(self) -> Team? {
 }
 
 pub fn Game.allows(self, move: Move) -> Bool {
+  // This says the same by phase, so that nothing can be done out of turn.
+  spec with_ball = @position.holder.team
+  claim result == match @phase {
+    :running => move is :run(run) and run.child.team == with_ball and @position.allows(run)
+    :kicking(_) => move is :kick(_) | :take_back
+    :defending => move == :stand_firm
+      or (move is :run(run) and run.child.team != with_ball and @position.allows(run))
+    :attack_over => move == :play_on and every team: Team { goals_for(@goals, team) < goals_to_win }
+  }
+
   match move {
     :run(run) => {
       is_time_to_run = @phase == :running or @phase == :defending
@@ -99,6 +151,16 @@ pub fn Game.play(edit self, move: Move) {
     and kick(old @position, direction).ending == :scored
   claim @goals.size == old @goals.size + (if scores { 1 } else { 0 })
 
+  // It's the kicker's team that gets it.
+  claim every team: Team {
+    goals_for(@goals, team)
+      == goals_for(old @goals, team)
+        + (if scores and team == old @position.holder.team { 1 } else { 0 })
+  }
+
+  claim @position.gluing == old @position.gluing
+  claim if old @allows(move) { leads_to(old self, move, self) }
+
   if not @allows(move) { return }
   match move {
     :run(run) => {
@@ -109,15 +171,57 @@ pub fn Game.play(edit self, move: Move) {
       if @phase is :kicking(before_run) { @position = before_run }
       @phase = :running
     }
-    :kick(direction) => @finish_pass(kick(@position, direction))
+    :kick(direction) => @make_kick(direction)
     :stand_firm => @phase = :running
     :play_on => @start_next_attack()
   }
 }
 
-fn Game.finish_pass(edit self, pass: Pass) {
+// The order of play: what each move that's allowed does, and that it does nothing else.
+spec fn leads_to(game: Game, move: Move, next: Game) -> Bool {
+  is_same_attack = next.attack == game.attack
+  is_unkicked = is_same_attack and next.passes == game.passes and next.goals == game.goals
+  match move {
+    :run(run) => {
+      phase = if run.child.team == game.position.holder.team {
+        Phase.kicking(game.position)
+      } else {
+        Phase.running
+      }
+
+      is_unkicked and next.phase == phase and next.position == game.position.after(run)
+    }
+    :take_back => is_unkicked and next.phase == :running and game.phase == :kicking(next.position)
+    :stand_firm => is_unkicked and next.phase == :running and next.position == game.position
+    :kick(direction) => is_same_attack and follows_kick(game, kick(game.position, direction), next)
+    :play_on => next.attack == game.attack + 1
+      and next.position == line_up.for_attack(game.position.gluing, next.attack)
+      and next.position.holder.team != game.position.holder.team
+      and next.phase == :running
+      and next.passes.is_empty()
+      and next.goals == game.goals
+  }
+}
+
+spec fn follows_kick(game: Game, pass: Pass, next: Game) -> Bool {
+  goals = if pass.ending == :scored {
+    game.goals + [Goal { build_up: game.passes, shot: pass }]
+  } else {
+    game.goals
+  }
+
+  if next.passes != game.passes + [pass] or next.goals != goals { return false }
+  if pass.ending is :received(teammate) and game.kicks_left() > 1 {
+    next.phase == :defending and next.position == game.position.held_by(teammate)
+  } else {
+    next.phase == :attack_over and next.position == game.position
+  }
+}
+
+fn Game.make_kick(edit self, direction: Direction) {
   require @phase is :kicking(_)
 
+  pass = kick(@position, direction)
   if pass.ending == :scored { @goals.push(Goal { build_up: @passes, shot: pass }) }
   @passes.push(pass)
   if pass.ending is :received(teammate) and @passes.size < kicks_per_attack {
@@ -129,6 +233,8 @@ fn Game.finish_pass(edit self, pass: Pass) {
 }
 
 fn Game.start_next_attack(edit self) {
+  proved require @winner() is none
+
   @attack += 1
   @position = line_up.for_attack(@position.gluing, @attack)
   @passes = []

@@ -19,6 +19,8 @@ fn at(x: Int, y: Int) -> Square { Square { x, y } }
 
 // Attacks are numbered from 0. The Reds go first, and the Blues then get the same line-up.
 pub fn for_attack(gluing: Gluing, attack: Int) -> Position {
+  claim result.gluing == gluing and (result.holder.team == :red) == (attack % 2 == 0)
+
   LineUp { kicker, second, third, rover } = line_ups[(attack / 2).floor_mod(line_ups.size)]
   position = if attack % 2 == 0 {
     Position.arranged(gluing, :fern, [kicker, second, third, left_keeper, right_keeper, rover])

@@ -50,10 +50,19 @@ pub fn Position.end_of(self, run: Run) -> Point {
   Point { x: from.x + run.dx, y: from.y + run.dy }
 }
 
-pub fn Position.landing(self, run: Run) -> Square { @gluing.fold(@end_of(run)) }
+pub fn Position.landing(self, run: Run) -> Square {
+  spec from = @square_of(run.child)
+  claim result == @gluing.fold(Point { x: from.x + run.dx, y: from.y + run.dy })
+
+  @gluing.fold(@end_of(run))
+}
 
 // Whoever has the ball has to stand still.
 pub fn Position.allows(self, run: Run) -> Bool {
+  spec to = @landing(run)
+  spec is_free = not goal.is_in_box(to) and every child: Child { @square_of(child) != to }
+  claim result == (run.child != @holder and run.dx.abs() + run.dy.abs() <= longest_run and is_free)
+
   if run.child == @holder or run.steps() > longest_run { return false }
   landing = @landing(run)
   not goal.is_in_box(landing) and @child_on(landing) is none
@@ -71,7 +80,12 @@ pub fn Position.after(self, run: Run) -> Position {
   Position { ..self, squares }
 }
 
-pub fn Position.held_by(self, holder: Child) -> Position { Position { ..self, holder } }
+pub fn Position.held_by(self, holder: Child) -> Position {
+  claim result.gluing == @gluing and result.holder == holder
+  claim every child: Child { result.square_of(child) == @square_of(child) }
+
+  Position { ..self, holder }
+}
 
 // Every run that a team may make, whether or not it crosses a seam.
 pub fn Position.runs(self, team: Team) -> List<Run> {
