@@ -2,7 +2,7 @@
 import json { Json }
 import ./field { Direction, Gluing }
 import ./line_up
-import ./pass { Pass, kick, scoring_kicks }
+import ./pass { Pass, are_linked, is_picked_up, kick, scoring_kicks }
 import ./position { Position, Run }
 import ./teams { Child, Team }
 import ./threats { can_be_taken, open_shots }
@@ -16,10 +16,16 @@ pub type Phase = running | kicking(before_run: Position) | defending | attack_ov
 pub type Move = run(Run) | take_back | kick(Direction) | stand_firm | play_on
 pub Move is Json
 
-pub data Goal { build_up: List<Pass>, shot: Pass }
+pub type Goal { pub readonly build_up: List<Pass>, pub readonly shot: Pass }
+  claim @shot.ending == :scored and are_linked(@build_up + [@shot])
 
 pub fn Goal.scorer(self) -> Child { @shot.position.holder }
-pub fn Goal.passes(self) -> List<Pass> { @build_up + [@shot] }
+
+pub fn Goal.passes(self) -> List<Pass> {
+  claim are_linked(result) and result.size == @build_up.size + 1 and result.last() == @shot
+
+  @build_up + [@shot]
+}
 
 pub type Game {
   pub readonly position: Position,
@@ -34,8 +40,14 @@ pub type Game {
   // The teams attack by turns, and the Reds go first.
   claim @attack >= 0 and (@position.holder.team == :red) == (@attack % 2 == 0)
   claim if @phase is :kicking(before_run) {
-    before_run.gluing == @position.gluing and before_run.holder == @position.holder
+    before_run.gluing == @position.gluing
+      and before_run.holder == @position.holder
+      and before_run.ball() == @position.ball()
   }
+
+  // Within an attack, the ball only moves by being kicked.
+  claim are_linked(@passes)
+  claim if @phase != :attack_over and @passes.last() is some(pass) { is_picked_up(pass, @position) }
 
   // Play stops as soon as a team has its third goal.
   claim every team: Team {

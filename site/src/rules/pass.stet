@@ -131,3 +131,12 @@ pub fn Pass.seams(self) -> Int {
 }
 
 pub fn Pass.is_on_target(self) -> Bool { @ending is :received(_) | :scored }
+
+// Whether each pass is kicked from the square where the one before it stopped.
+pub spec fn are_linked(passes: [Pass]) -> Bool {
+  every i in 1..passes.size { is_picked_up(passes[i - 1], passes[i].position) }
+}
+
+pub spec fn is_picked_up(pass: Pass, next: Position) -> Bool {
+  next.gluing == pass.position.gluing and next.ball() == pass.last_square()
+}

@@ -1,6 +1,7 @@
 // Lays an attack out on the plane, so that each pass is a straight line from where the last ended.
 import ./field { Point, Tile }
-import ./pass { Pass, longest_pass }
+import ./game { Goal }
+import ./pass { Length, Pass, longest_pass }
 
 // A pass as it looks from the copy of the field that it starts in.
 pub data Leg { pass: Pass, tile: Tile }
@@ -24,17 +25,44 @@ pub proof fn retraces_the_pass(leg: Leg, steps: Int) {
   claim leg.pass.position.gluing.fold(leg.point_at(steps)) == leg.pass.square_at(steps)
 }
 
+// Each step of a leg is the same as its first, even where the real pass was mirrored by a seam.
+pub proof fn is_straight(leg: Leg, steps: Length) {
+  spec (from, to) = (leg.point_at(steps - 1), leg.point_at(steps))
+  claim to.x - from.x == leg.point_at(1).x - leg.start().x
+  claim to.y - from.y == leg.point_at(1).y - leg.start().y
+}
+
 pub fn unroll(passes: [Pass]) -> List<Leg> {
   claim result.map(leg => leg.pass) == passes
 
+  // The first leg starts on the true field, and each other in the copy where the last one ended.
+  claim passes.is_empty() or result[0].tile == Tile { column: 0, row: 0 }
+  claim every i in 1..result.size { result[i].tile == result[i - 1].end().tile() }
+
   var legs = List<Leg>(), tile = Tile { column: 0, row: 0 }
   for pass in passes {
+    invariant if legs.last() is some(last) { tile == last.end().tile() }
+    invariant (legs.first()?.tile else tile) == Tile { column: 0, row: 0 }
+    invariant every i in 1..legs.size { legs[i].tile == legs[i - 1].end().tile() }
+
     leg = Leg { pass, tile }
     tile = leg.end().tile()
     legs.push(leg)
   }
 
   legs
+}
+
+// In any goal's replay, each line starts at the very point where the last one ended.
+pub proof fn legs_join(goal: Goal, i: Int) {
+  spec legs = unroll(goal.passes())
+
+  require 1 <= i < legs.size
+
+  claim legs[i].start() == legs[i - 1].end()
+
+  retraces_the_pass(legs[i - 1], legs[i - 1].pass.length)
+  field.appears_once(legs[i].pass.position.gluing, legs[i].start(), legs[i - 1].end())
 }
 
 // The copy that the ball is in at the start, and after each of its first steps.
