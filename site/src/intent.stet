@@ -10,6 +10,26 @@ pub type Mistake = has_ball(Child) | wrong_team(Child) | nobody_picked | in_box 
 pub type Intent = pick(Child) | run(Run) | kick(Direction) | mistake(Mistake)
 
 pub fn intent_at(game: Game, picked: Child?, point: Point) -> Intent? {
+  // Whichever copy is pointed at, it's the true square that a child is picked on or runs to.
+  spec square = game.position.gluing.fold(point)
+  claim match result {
+    some(:pick(child)) => game.position.square_of(child) == square
+      and game.team_to_move() == child.team
+      and child != game.position.holder
+    some(:run(run)) =>
+      picked == run.child and game.position.allows(run) and game.position.landing(run) == square
+    some(:kick(direction)) => game.allows(:kick(direction))
+    some(:mistake(_)) => game.phase is :running | :defending
+    none => game.phase == :attack_over
+  }
+
+  // No run that's allowed is refused.
+  claim every run: Run {
+    if picked == run.child and game.allows(:run(run)) and game.position.landing(run) == square {
+      result is some(:run(_))
+    }
+  }
+
   match game.phase {
     :running | :defending => run_intent(game, picked, game.position.gluing.fold(point))
     :kicking(_) => :kick(aim_at(game.position, point))
@@ -32,8 +52,19 @@ fn run_intent(game: Game, picked: Child?, square: Square) -> Intent {
 
 // One run to each square that a child can reach, since some can be reached both ways round.
 pub fn shortest_runs(position: Position, child: Child) -> List<Run> {
+  claim every run in result { run.child == child and position.allows(run) }
+  claim every run in position.runs(child.team) {
+    run.child != child or any kept in result { position.landing(kept) == position.landing(run) }
+  }
+
   var runs = Map<Square, Run>()
-  for run in position.runs(child.team).sorted_by(run => run.steps()) {
+  by_length = position.runs(child.team).sorted_by(run => run.steps())
+  for i, run in by_length {
+    invariant every square, kept in runs { position.landing(kept) == square }
+    invariant every seen in by_length[..i] {
+      seen.child != child or runs.has(position.landing(seen))
+    }
+
     if run.child == child and not runs.has(position.landing(run)) {
       runs[position.landing(run)] = run
     }

@@ -34,3 +34,15 @@ test "a kick at a teammate goes over the seam, and any other goes toward the poi
   expect meaning(game, none, 9, 2) == :kick(:right)
   expect meaning(game, none, -3, -2) == :kick(:up_left)
 }
+
+test "a kick can be aimed by its first square, or by its target" (position: Position) {
+  var game = Game.starting_at(position.held_by(:fern))
+  game.play(:run(game.position.runs(:red)[0]))
+  for pass in choices(game.position) {
+    // This is the square that a kick's button points at.
+    expect intent_at(game, none, pass.point_at(1)) == :kick(pass.direction)
+    if pass.is_on_target() {
+      expect intent_at(game, none, pass.point_at(pass.length)) == :kick(pass.direction)
+    }
+  }
+}

@@ -113,6 +113,14 @@ pub fn scoring_kicks(position: Position) -> List<Pass> {
 
 // The shortest pass that would reach a child.
 pub fn pass_to(position: Position, child: Child) -> Pass? {
+  claim if result is some(pass) {
+    pass == kick(position, pass.direction) and pass.ending == :received(child)
+  }
+
+  claim every other in choices(position) {
+    other.ending != :received(child) or (result is some(pass) and pass.length <= other.length)
+  }
+
   choices(position).filter(pass => pass.ending == :received(child)).min_by(pass => pass.length)
 }
 
