@@ -2,6 +2,7 @@
 import random { Rng }
 import ./rules/field { Direction, Gluing }
 import ./rules/game { Move }
+import ./rules/threats { open_shots }
 
 fn played(game: Game, move: Move) -> Game {
   var next = copy game
@@ -43,15 +44,36 @@ test "the last turn's forecasts say what playing it does" (gluing: Gluing, seed:
         == (headline(after_kick) == "Out of kicks")
     }
 
-    count = match goals {
-      0 => "no shot"
-      1 => "1 shot"
-      else => "{goals} shots"
-    }
-
-    expect forecast(game, :run(run)) == "With {run.child.label} here, {kicker} has {count}."
+    expect forecast(game, :run(run))
+      == "With {run.child.label} here, {kicker} has {spelled(goals)}."
     if goals > 0 { can_score = true }
   }
 
   expect advice(game).starts_with("{kicker} has a shot!") == can_score
+}
+
+fn spelled(count: Int) -> Text {
+  match count {
+    0 => "no shot"
+    1 => "1 shot"
+    else => "{count} shots"
+  }
+}
+
+test "the defenders are told of as many shots as are drawn" (position: Position, choice: u8) {
+  start = Game.starting_at(position.held_by(:fern))
+  kicking = played(start, :run(start.position.runs(:red)[0]))
+  for pass in choices(kicking.position) {
+    :received(receiver) = pass.ending else continue
+    game = played(kicking, :kick(pass.direction))
+    expect headline(game) == "Blues: place a defender"
+    drawn = open_shots(game.position).size
+    expect advice(game).starts_with("{receiver.label} has {spelled(drawn)}")
+
+    runs = game.position.runs(:blue)
+    run = runs[Int(choice) % runs.size]
+    left = open_shots(played(game, :run(run)).position).size
+    expect forecast(game, :run(run))
+      == "With {run.child.label} here, {receiver.label} has {spelled(left)}."
+  }
 }

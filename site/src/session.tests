@@ -66,6 +66,7 @@ test "at every skill and on every gluing, one of the page's children closes two 
   expect open_shots(before.game().position).count(shot => shot.seams() > 0) == 2
 
   tab = open_saved(json.encode(before))
+  tab.set_frame_rate(4)
   expect tab.count(css(".trail.shot")) == 2
   expect becomes_true(5s, () => heading(tab) == "Reds: move a child")
   expect tab.count(css(".plane .shot")) == 0
@@ -75,6 +76,39 @@ test "at every skill and on every gluing, one of the page's children closes two 
 
 test "a saved match that can't be read leaves the first screen" {
   expect open_saved(`{"gluing": "pretzel"}`).is_visible("Kick off")
+}
+
+// On the Doughnut, the Reds lose the ball. Then Lina passes to Ravi, who scores.
+const blue_goal: List<Move> = [
+  :run(Run { child: :gus, dx: -1, dy: 0 }), :kick(:right), :play_on,
+  :run(Run { child: :ravi, dx: 1, dy: 2 }), :kick(:left), :stand_firm,
+  :run(Run { child: :pip, dx: 1, dy: 0 }), :kick(:up_right),
+]
+
+test "a reload keeps the gluing, the friend, the Blues' goal and the latest move" {
+  tab = open_saved(json.encode(History { gluing: :plain, skill: none, moves: blue_goal }))
+  expect heading(tab) == "Ravi scores!" and scores(tab) == ["0", "1"]
+  choose(tab, "Play on")
+  tab.reload()
+  expect heading(tab) == "Reds: move a child" and scores(tab) == ["0", "1"]
+  expect stands_on(tab, "fern", 3, 5) and tab.is_visible("Replay goal 1, by Ravi")
+  expect tab.stored(:tab, "match")
+    == json.encode(History { gluing: :plain, skill: none, moves: blue_goal + [Move.play_on] })
+}
+
+test "a saved move that breaks a rule is skipped" {
+  moves: List<Move> = [
+    :kick(:up),
+    :play_on,
+    :run(Run { child: :lina, dx: -1, dy: 0 }),
+    :run(Run { child: :gus, dx: 3, dy: 0 }),
+    :run(Run { child: :jo, dx: 1, dy: 2 }),
+  ]
+  tab = open_saved(json.encode(History { gluing: :plain, skill: none, moves }))
+  expect heading(tab) == "Reds: kick the ball" and tab.is_visible("4 kicks left")
+  expect stands_on(tab, "lina", 4, 3)
+    and stands_on(tab, "gus", 2, 5)
+    and stands_on(tab, "jo", 10, 3)
 }
 
 // The Reds play as the page would, and the Blues always kick the ball straight up.

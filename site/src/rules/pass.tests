@@ -48,3 +48,10 @@ test "a ball can hit a coat, come round to the kicker, or run out" {
   expect outcome(arrange(:plain, reds, blues), :up) == (7, :received(:fern))
   expect outcome(arrange(:twisted_sides, reds, blues), :up) == (12, :ran_out)
 }
+
+test "each direction goes the way that its name says" {
+  direction = each(Direction.all)
+  to = Gluing.plain.along(at(3, 3), direction, 1)
+  expect (to.x < 3, to.x > 3) == (direction.name.contains("left"), direction.name.contains("right"))
+  expect (to.y < 3, to.y > 3) == (direction.name.contains("up"), direction.name.contains("down"))
+}
