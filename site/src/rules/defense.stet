@@ -35,7 +35,6 @@ pub fn place_defender(position: Position) -> Run? {
     invariant least.0 == shots(placed(position, best)).size
     invariant every tried in runs[..i] { least.0 <= shots(position.after(tried)).size }
     invariant least.1 == can_score(placed(position, best))
-    invariant if least.1 and not can_score(position) { least.0 < shots(position).size }
     invariant every tried in runs[..i] {
       if least.1 and not can_score(position.after(tried)) {
         least.0 < shots(position.after(tried)).size

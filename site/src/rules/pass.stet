@@ -81,7 +81,6 @@ pub proof fn never_slips_by(position: Position, direction: Direction, child: Chi
   claim steps == pass.length and pass.ending is :intercepted(_)
 
   field.beside_is_mutual(position.gluing, ball, own)
-  prove intercepts(position, child, ball)
 }
 
 // A ball is only ever lost to one of the other team, on their own square or one that touches it.

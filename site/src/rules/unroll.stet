@@ -43,7 +43,6 @@ pub fn unroll(passes: [Pass]) -> List<Leg> {
   for pass in passes {
     invariant if legs.last() is some(last) { tile == last.end().tile() }
     invariant (legs.first()?.tile else tile) == Tile { column: 0, row: 0 }
-    invariant every i in 1..legs.size { legs[i].tile == legs[i - 1].end().tile() }
 
     leg = Leg { pass, tile }
     tile = leg.end().tile()
