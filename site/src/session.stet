@@ -68,6 +68,8 @@ task play_for_page {
   run while @awaits_move and @is_pages_turn
   restart on @game
 
+  claim before play(move) { choose_move returned move }
+
   await sleep(thinking_time)
   play(choose_move(@game, @skill else return, Random.below(1_000_000)))
 }

@@ -20,7 +20,7 @@ pub fn place_defender(position: Position) -> Run? {
     if is_defender_run(position, run) { shots_left <= shots(position.after(run)).size }
   }
 
-  // A shot that nobody could take is never closed in place of one that they could.
+  // If the attackers can then score, they could after any placement that leaves as few shots.
   spec is_beaten = can_score(placed(position, result))
   claim if is_beaten and not can_score(position) { shots_left < shots(position).size }
   claim every run: Run {

@@ -22,7 +22,7 @@ pub type Goal { pub readonly build_up: List<Pass>, pub readonly shot: Pass }
 pub fn Goal.scorer(self) -> Child { @shot.position.holder }
 
 pub fn Goal.passes(self) -> List<Pass> {
-  claim are_linked(result) and result.size == @build_up.size + 1 and result.last() == @shot
+  claim are_linked(result) and result == @build_up + [@shot]
 
   @build_up + [@shot]
 }

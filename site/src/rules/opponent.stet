@@ -60,7 +60,12 @@ fn best_pass(position: Position, skill: Skill, edit rng: Rng) -> Pass {
 
   var passes = choices(position)
   rng.shuffle(edit passes)
-  passes.max_by(pass => worth(pass, skill)) else panic("there are always eight passes")
+  best = passes.max_by(pass => worth(pass, skill)) else panic("there are always eight passes")
+
+  // A goal is worth more than any pass, so it's chosen if it's there at all.
+  prove every pass in passes { pass.ending != :scored or best.ending == :scored }
+  prove if scoring_kicks(position).first() is some(shot) { passes.has(shot) }
+  best
 }
 
 fn worth(pass: Pass, skill: Skill) -> Int {
