@@ -38,53 +38,88 @@ The brief left some things open, which were decided like this:
 - A team without the ball can't pass, so it places a defender between the attackers' turns.
 - A safe pass can nearly always be found, so without a limit on kicks the ball would never be lost.
 - The page's skill changes only how it attacks.
+- If the page can't close every shot, it would rather leave one that both teammates are standing in,
+  since one run can't clear that.
 
 ## The rules that it keeps
 
 The claims are in site/src, mostly in rules/. Each is about calls that return, and none says that the
-code can't panic.
+code can't panic. No claim says what a view draws. They take as given the field's size, the squares of
+the goal and the box, the tables of directions, gluings and teams, and the numbers under "How to play".
+Those are only tested.
 
 **Every child has one true square.**
 - Proved: each child has one square, which nobody shares and which is outside the box. A run moves
-  only the runner (position.stet).
+  only the runner. It's allowed just if they don't have the ball, it's short enough, and it ends on a
+  free square outside the box (position.stet).
 - Proved: each square appears exactly once in each copy of the field (field.stet).
-- Only tested: that the copies are drawn with the right flips, and that a click on one finds the true
-  square.
+- Proved: whichever copy is pointed at, a child who's picked is on its true square, and a run ends
+  there. No run that's allowed is refused (intent.stet).
+- Only tested: that all eight copies, and the further ones in a replay, are drawn with the right flips
+  under each gluing. So are finding the square under the pointer, and aiming a kick.
 
 **A pass crosses each seam by the chosen gluing, and stops at the first interception.**
 - Proved: a straight line over the copies visits the same squares as a ball that's moved a square at
-  a time, and is wrapped or mirrored at each seam (seams.stet).
-- Proved: the ball stops at the first thing in its way. If it comes to a defender's square or one
-  beside it, it's intercepted there and goes no further (pass.stet).
-- Proved: an unrolled pass goes over copies of the squares that the real one did (unroll.stet).
-- Only tested: which squares count as beside a defender, what a teammate, a coat or the goal does to
-  a ball, and that a replay's lines join up.
+  a time, and is wrapped or mirrored at each seam (seams.stet). No move changes the gluing (game.stet).
+- Proved: two squares are beside each other just if they're neighbors in a row or a column, or face
+  each other across a seam (field.stet).
+- Proved: the ball stops at the first thing in its way. It's intercepted if it comes to a defender's
+  square or one beside it, and only then. Otherwise it's received on an attacker's square, scores
+  between the coats, stops on a coat, or rolls its full length (pass.stet).
+- Only tested: that each button chooses the gluing that it names, and the arrows on the seams.
 
 **The opponent checks wrapped shots as thoroughly as direct ones.**
 - Proved: its list of shots has every kick that could score in the next turn, whichever attacker runs
-  first and however many seams the ball crosses (threats.stet). The list can have a shot too many, if
-  both teammates are standing in its way.
+  first and however many seams the ball crosses (threats.stet). The list can also have a *decoy*: a
+  shot that can't be taken, because both teammates are standing in its way.
 - Proved: no placement leaves fewer shots than the one that it chooses. If any placement closes them
-  all, the next turn can't score (defense.stet).
-- Only tested: that the page makes that placement in a match, and how it attacks. How it breaks ties
-  between placements is a rule of thumb.
+  all, or all but one decoy, the next turn can't score (defense.stet).
+- Proved: it chooses that placement at every skill (opponent.stet), and plays no move but the one that
+  it chose (session.stet). That last proof relies on Stet's experimental model of a page.
+- Proved: until the match is won, the move that it chooses is allowed. Once it has run, it scores if
+  any kick can (opponent.stet).
+- Only tested: that it finds a save that leaves two decoys, that it takes its turn and is given the
+  match as it stands, and its other choices in attack. How it breaks the remaining ties between
+  placements is a rule of thumb.
+
+**The teams take turns, and a goal is the kicker's.**
+- Proved: an attacker runs and then there's one kick. If an attacker gets it and a kick is left, the
+  defenders place one child or stand firm. Nothing is allowed out of turn, a move that isn't allowed
+  changes nothing, and undoing a run puts everyone back (game.stet).
+- Proved: an attack has at most four kicks, and the teams attack by turns, with the Reds first.
+- Proved: a goal is counted just when a kick scores, and for the kicker's team. The first team with
+  three wins, and no move is allowed after that.
+- Only tested: that no line-up gives a shot at once, the scoreboard, and saving.
+
+**Each goal replays unrolled into straight lines.**
+- Proved: a goal keeps all of its attack's passes, in order (game.stet). Each is unrolled to a straight
+  line over copies of the squares that the real one crossed. The first starts on the true field, and
+  each of the others where the last one ended (unroll.stet).
+- Only tested: drawing those lines, and the same passes on the true field.
+
+**The shots that are shown are the ones that the opponent checks.**
+- Proved: each shot on its list has one line, which goes that shot's way and ends in the goal. If a
+  run lets that kick score, the ball stops just there (threats.stet).
+- Proved: those lines are the ones that are chosen for the defenders, with or without a run pointed
+  at. The attackers get them until they point at a run, apart from decoys in their last turn, so no
+  shot that a run could make good is left out (game.stet, chalk.stet).
+- Only tested: the counts in the advice, and the shots that are shown for an attacker's run while two
+  or more kicks are left.
 
 **A preview never offers a shot that the attack has no kick left to take.**
 - Proved: in the attackers' last turn, each shot that's chosen for a solid gold line is one that the
   child with the ball can score in that turn. While a run is pointed at, they're exactly the kicks
   that would then score (chalk.stet).
-- Only tested: the words, the dotted lanes, and that no shot is left out before a run is pointed at.
-  So are the shots that are shown in earlier turns or to the defenders. Those come from the
-  opponent's list, which can have a shot too many.
+- Only tested: the words and the dotted lanes.
 
 **Every lane's end is marked somewhere on the fields that are drawn.**
 - Proved: the place for a lane's mark is its end, if that's on one of the nine fields, and otherwise
   the true square where the ball stops (drawing/trails.stet).
 - Only tested: that the right mark is drawn there. One on a copy may need "See all copies" to be seen.
 
-It's also proved that a move that isn't allowed changes nothing, that an attack has at most four
-kicks, and that a goal is counted just when a kick scores (game.stet). The order of turns, whose goal
-it is, saving, and all else that's drawn or said are only tested.
+All else that's drawn or said is only tested. Three things are checked as the page runs, and would
+panic if they failed: that a line-up puts everyone where they may stand, that a run that's previewed is
+allowed, and that the page has some run to make when it attacks.
 
 ## The code
 
