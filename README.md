@@ -78,7 +78,7 @@ Those are only tested.
   it chose (session.stet). That last proof relies on Stet's experimental model of a page.
 - Proved: until the match is won, the move that it chooses is allowed. Once it has run, it scores if
   any kick can (opponent.stet).
-- Only tested: that it finds a save that leaves two decoys, that it takes its turn and is given the
+- Only tested: that two decoys at once cost it no goal, that it takes its turn and is given the
   match as it stands, and its other choices in attack. How it breaks the remaining ties between
   placements is a rule of thumb.
 
