@@ -1,5 +1,8 @@
 import test_tabs { BrowserTab, css, open_blank_tab, wait }
-import ./steps { caption, heading, pixels, stands_on, start_with_friend, take_spare_turns }
+import ./steps {
+  advice, caption, click_square, give_jo_a_shot, heading, pixels, stands_on, start_with_friend,
+  take_spare_turns,
+}
 
 with test_tabs
 
@@ -67,4 +70,14 @@ test "a first tap previews the last kick" {
   tap_square(tab, 10, 3)
   expect caption(tab)
     == "This kick crosses 1 seam and reaches Jo, which ends the attack. Tap again to do it."
+}
+
+test "a click on a gold line where it comes back over a seam scores, and so does one on the goal" {
+  tab = start_with_friend("Klein bottle")
+  give_jo_a_shot(tab)
+  expect advice(tab) == "Jo can score. Kick along a gold line."
+
+  // One of her shots comes down through (5, 2), and goes in at (6, 3).
+  click_square(tab, each(5, 6), 2)
+  expect heading(tab) == "Jo scores!"
 }

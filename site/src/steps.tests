@@ -52,12 +52,16 @@ pub fn advice(tab: BrowserTab) -> Text { tab.texts(css(".status-text p")).join("
 pub fn caption(tab: BrowserTab) -> Text { tab.texts(css(".caption p")).join("") }
 pub fn scores(tab: BrowserTab) -> List<Text> { tab.texts(css(".score b")) }
 
-// On the Klein bottle, Fern passes left over the seam to Jo, who shoots back over two seams.
-pub fn score_with_jo(tab: BrowserTab) {
+// On the Klein bottle, Fern passes left over the seam to Jo, who can shoot back over two seams.
+pub fn give_jo_a_shot(tab: BrowserTab) {
   run_to(tab, "Jo", 10, 3)
   choose(tab, "Kick left: to Jo")
   choose(tab, "Stand firm")
   run_to(tab, "Gus", 3, 5)
+}
+
+pub fn score_with_jo(tab: BrowserTab) {
+  give_jo_a_shot(tab)
   choose(tab, "Kick up right: goal!")
 }
 
