@@ -1,3 +1,5 @@
+import ./drawing/copies { drawn_tiles }
+import ./rules/pass { kick, scoring_kicks }
 import ./rules/helpers { arrange, at }
 
 fn sample() -> Game {
@@ -35,14 +37,48 @@ test "a kick at a teammate goes over the seam, and any other goes toward the poi
   expect meaning(game, none, -3, -2) == :kick(:up_left)
 }
 
-test "a kick can be aimed by its first square, or by its target" (position: Position) {
+fn ready_to_kick(position: Position) -> Game {
   var game = Game.starting_at(position.held_by(:fern))
   game.play(:run(game.position.runs(:red)[0]))
+  game
+}
+
+test "a kick can be aimed by its first square, or by its target" (position: Position) {
+  game = ready_to_kick(position)
   for pass in choices(game.position) {
     // This is the square that a kick's button points at.
     expect intent_at(game, none, pass.point_at(1)) == :kick(pass.direction)
     if pass.is_on_target() {
       expect intent_at(game, none, pass.point_at(pass.length)) == :kick(pass.direction)
+    }
+  }
+}
+
+test "a kick that's on target can be aimed from anywhere along its lane" (position: Position) {
+  game = ready_to_kick(position)
+  for pass in choices(game.position).filter(pass => pass.is_on_target()) {
+    for steps in 1..=pass.length {
+      expect intent_at(game, none, pass.point_at(steps)) == :kick(pass.direction)
+    }
+  }
+}
+
+test "pointing at any copy of a gold line or of the goal takes a shot" (position: Position) {
+  game = ready_to_kick(position)
+  for shot in scoring_kicks(game.position) {
+    line = List.filled_by(shot.length, i => shot.square_at(i + 1))
+    for square in line + [at(6, 2), at(6, 3), at(6, 4)] {
+      for tile in drawn_tiles {
+        point = position.gluing.image(square, tile)
+        some(:kick(direction)) = intent_at(game, none, point) else panic("it's time to kick")
+        aimed = kick(game.position, direction)
+
+        // The only others that it may mean are a kick that starts there, and a pass through there.
+        lane = List.filled_by(aimed.length, i => aimed.point_at(i + 1))
+        expect aimed.ending == :scored
+          or point == lane[0]
+          or (aimed.ending is :received(_) and lane.has(point))
+      }
     }
   }
 }
