@@ -73,18 +73,34 @@ pub fn shortest_runs(position: Position, child: Child) -> List<Run> {
   runs.values()
 }
 
-// Pointing at a teammate or the goal finds a pass that gets there, whichever way round it goes.
-// Pointing anywhere else kicks toward that place.
+// Pointing at a teammate, the goal or a gold line finds a pass that gets there, whichever way round
+// it goes. Pointing anywhere else kicks toward that place.
 fn aim_at(position: Position, point: Point) -> Direction {
   square = position.gluing.fold(point)
-  arrivals = choices(position).filter(pass => pass.is_on_target() and pass.last_square() == square)
-  exact = arrivals.first_where(pass => pass.point_at(pass.length) == point)
+  passes = choices(position)
+  exact = passes.first_where(pass => is_lined_up(pass, point))
+  arrivals = passes.filter(pass => is_target_of(pass, square))
   if (exact else arrivals.min_by(pass => pass.length)) is some(pass) { return pass.direction }
 
   ball = position.ball()
   nearest =
     Direction.all.max_by(direction => progress(direction, point.x - ball.x, point.y - ball.y))
   nearest else panic("there are always eight directions")
+}
+
+// Only the first step of a kick that's lost counts, so a gold line wins where it crosses that lane.
+fn is_lined_up(pass: Pass, point: Point) -> Bool {
+  last = if pass.is_on_target() { pass.length } else { 1 }
+  any steps in 1..=last { pass.point_at(steps) == point }
+}
+
+fn is_target_of(pass: Pass, square: Square) -> Bool {
+  match pass.ending {
+    :received(_) => pass.last_square() == square
+    :scored => goal.is_between_coats(square)
+      or any steps in 1..pass.length { pass.square_at(steps) == square }
+    :intercepted(_) | :hit_coat | :ran_out => false
+  }
 }
 
 // How far an offset goes in a direction.
