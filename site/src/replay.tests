@@ -1,5 +1,5 @@
 import test_tabs { css, wait }
-import ./steps { choose, heading, score_with_jo, start_with_friend }
+import ./steps { choose, heading, run_to, score_with_jo, start_with_friend }
 
 with test_tabs
 
@@ -26,4 +26,15 @@ test "a goal replays as straight lines that join, and can be watched again later
   expect tab.is_visible("Jo's goal, unrolled") and tab.is_disabled("Pip")
   tab.click("Close replay")
   expect tab.is_enabled("Pip")
+}
+
+test "a child who passed and then ran is on the true field once in the replay" {
+  tab = start_with_friend("Klein bottle")
+  run_to(tab, "Jo", 10, 3)
+  choose(tab, "Kick left: to Jo")
+  choose(tab, "Stand firm")
+  run_to(tab, "Fern", 2, 1)
+  choose(tab, "Kick up right: goal!")
+  wait(6s)
+  expect tab.count(css(".unrolled [transform='translate(0 0) scale(1 1)'] .child.fern")) == 1
 }
