@@ -1,5 +1,11 @@
-import test_tabs { css, wait }
-import ./steps { choose, heading, run_to, score_with_jo, start_with_friend }
+import json
+import random
+import test_tabs { BrowserTab, becomes_true, css, wait }
+import ./rules/field { Point }
+import ./rules/game { Move }
+import ./rules/history { History }
+import ./rules/pass { choices }
+import ./steps { choose, heading, open_saved, run_to, score_with_jo, start_with_friend }
 
 with test_tabs
 
@@ -37,4 +43,61 @@ test "a child who passed and then ran is on the true field once in the replay" {
   choose(tab, "Kick up right: goal!")
   wait(6s)
   expect tab.count(css(".unrolled [transform='translate(0 0) scale(1 1)'] .child.fern")) == 1
+}
+
+// Both teams run at random, and the attackers keep the ball until they score.
+fn random_goal(gluing: Gluing, seed: Int) -> History {
+  var rng = random.new(seed), so_far = History { gluing, skill: none }
+  loop {
+    game = so_far.game()
+    team = game.team_to_move() else return so_far
+    moves = if game.phase is :kicking(_) {
+      choices(game.position)
+        .filter(pass => pass.ending == :scored or (pass.is_on_target() and not game.is_last_turn()))
+        .map(pass => Move.kick(pass.direction))
+    } else {
+      game.position.runs(team).map(run => Move.run(run))
+    }
+
+    if moves.is_empty() {
+      so_far.moves.clear()
+    } else {
+      so_far.moves.push(moves[rng.below(moves.size)])
+    }
+  }
+}
+
+// The points of the plane that a child is seen on, measured from the screen.
+fn sightings(tab: BrowserTab, child: Child) -> List<Point> {
+  view_box = tab.attribute(css(".unrolled"), "viewBox") else panic("there's no replay")
+  [left, top, across, down] = view_box.words().list().filter_map(word => word.to_float())
+    else panic("a viewBox has four numbers")
+  picture = tab.bounding_box(css(".unrolled"))
+  scale = min(picture.width / across, picture.height / down)
+  tab.bounding_boxes(css(".unrolled .child.{child.name}")).map(box => {
+    x = (box.x - picture.x + (box.width - picture.width) / 2.0) / scale
+    y = (box.y - picture.y + (box.height - picture.height) / 2.0) / scale
+    Spot { x: left + across / 2.0 + x, y: top + down / 2.0 + y }.point()
+  })
+}
+
+test "during each pass, every child is on their own square of each field that it crosses" {
+  set_time_limit(120s)
+  gluing = each(Gluing.all)
+  saved = random_goal(gluing, each(0..2))
+  legs = unroll(saved.game().passes)
+  tab = open_saved(json.encode(saved))
+  tab.set_frame_rate(4)
+  tab.click(css(".goals button"))
+  for i, leg in legs {
+    expect becomes_true(5s, () => tab.count(css(".unrolled .leg")) == i + 1)
+    crossed = Set.of(leg.tiles(leg.pass.length))
+    for child in Child.all {
+      seen = sightings(tab, child)
+      expect seen.size == crossed.size
+      for tile in crossed {
+        expect seen.has(gluing.image(leg.pass.position.square_of(child), tile))
+      }
+    }
+  }
 }

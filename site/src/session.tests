@@ -2,7 +2,7 @@ import json
 import test_tabs { BrowserTab, becomes_true, css, open_tab, wait }
 import ./rules/position { Run }
 import ./rules/threats { open_shots }
-import ./steps { choose, click_square, heading, run_to, scores, stands_on, start }
+import ./steps { choose, click_square, heading, open_saved, run_to, scores, stands_on, start }
 
 with test_tabs
 
@@ -50,13 +50,6 @@ test "a match outlasts a reload, even in the page's turn" {
   give_ball_to_page(tab)
   tab.reload()
   expect becomes_true(10s, () => heading(tab) == "Reds: place a defender")
-}
-
-fn open_saved(text: Str) -> BrowserTab {
-  tab = open_tab("/")
-  tab.store(:tab, "match", text)
-  tab.reload()
-  tab
 }
 
 test "at every skill and on every gluing, one of the page's children closes two wrapped shots" {

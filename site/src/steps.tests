@@ -12,6 +12,13 @@ pub fn start(gluing: Str, opponent: Str) -> BrowserTab {
   tab
 }
 
+pub fn open_saved(text: Str) -> BrowserTab {
+  tab = open_tab("/")
+  tab.store(:tab, "match", text)
+  tab.reload()
+  tab
+}
+
 // The middle of a square, in the frame's pixels. A square outside 0..11 and 0..7 is in one of the
 // copies.
 pub fn pixels(tab: BrowserTab, x: Int, y: Int) -> (F64, F64) {
