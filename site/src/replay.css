@@ -21,7 +21,9 @@ header b { font-size: 1.25em }
 .unrolled { grid-area: picture; width: 100%; height: 100%; overflow: visible }
 .unrolled use { opacity: 0.2; transition: opacity 0.4s }
 .unrolled .visited { opacity: 1 }
-.onlooker { opacity: 0.8 }
+
+.kick-mark circle { fill: #fff }
+.kick-mark text { fill: var(--ink); font: 700 12px var(--font-sans); text-anchor: middle }
 
 .leg { fill: none; stroke: #fff; stroke-width: 0.14; stroke-linecap: round }
 .leg.shot { stroke: var(--gold) }

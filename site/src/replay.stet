@@ -109,24 +109,26 @@ view Unrolled(gluing: Gluing, stretches: [Stretch], camera: Camera) {
         d={line(stretch.start(), stretch.ball())}
       />
     }
+    for i, stretch in stretches[..stretches.size - 1] key i { <KickMark stretch={stretch}/> }
     for tile in Set.of(now.leg.tiles(now.leg.pass.length)) key (tile.column, tile.row) {
-      for child in Child.all if child != now.leg.pass.position.holder {
-        <g class="onlooker"><Copied child={child} leg={now.leg} tile={tile}/></g>
-      }
-    }
-    for i, stretch in stretches key i {
-      <Copied child={stretch.leg.pass.position.holder} leg={stretch.leg} tile={stretch.leg.tile}/>
+      <g transform={tile_transform(gluing, tile)}>
+        for child in Child.all {
+          <Figure child={child} spot={middle_of(now.leg.pass.position.square_of(child).point())}/>
+        }
+      </g>
     }
     <Ball spot={now.ball()}/>
   </svg>
 }
 
-// A child in one copy of the field, where they stood as a leg was kicked.
-view Copied(child: Child, leg: Leg, tile: Tile) {
-  position = leg.pass.position
-
-  <g transform={tile_transform(position.gluing, tile)}>
-    <Figure child={child} spot={middle_of(position.square_of(child).point())}/>
+// Where an earlier pass was kicked from. It has just the kicker's initial, since they may have run
+// on.
+view KickMark(stretch: Stretch) {
+  <g class="kick-mark" transform={stretch.start().translation()}>
+    <circle r="0.26"/>
+    <text y="4.5" transform="scale(0.03)">
+      {stretch.leg.pass.position.holder.label.first_bytes(1)}
+    </text>
   </g>
 }
 

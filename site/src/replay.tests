@@ -43,6 +43,8 @@ test "a child who passed and then ran is on the true field once in the replay" {
   choose(tab, "Kick up right: goal!")
   wait(6s)
   expect tab.count(css(".unrolled [transform='translate(0 0) scale(1 1)'] .child.fern")) == 1
+  expect tab.texts(css(".kick-mark")) == ["F"]
+  expect tab.attribute(css(".kick-mark"), "transform") == "translate(1.50 3.50)"
 }
 
 // Both teams run at random, and the attackers keep the ball until they score.
