@@ -130,3 +130,13 @@ test "the third goal wins, and the next match starts from nothing" {
   tab.click("Kick off")
   expect scores(tab) == ["0", "0"] and tab.count(css(".goals button")) == 0
 }
+
+test "a goal isn't lost by a reload while the ball is rolling" {
+  moves: List<Move> = blue_goal[..blue_goal.size - 1]
+  tab = open_saved(json.encode(History { gluing: :plain, skill: none, moves }))
+  tab.click("Kick up right: goal!")
+  wait(500ms)
+  expect scores(tab) == ["0", "0"]
+  tab.reload()
+  expect scores(tab) == ["0", "1"]
+}
