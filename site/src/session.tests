@@ -3,6 +3,7 @@ import test_tabs { BrowserTab, becomes_true, css, open_tab, wait }
 import ./rules/position { Run }
 import ./rules/threats { open_shots }
 import ./steps { choose, click_square, heading, open_saved, run_to, scores, stands_on, start }
+import ./commentary
 
 with test_tabs
 
@@ -139,4 +140,29 @@ test "a goal isn't lost by a reload while the ball is rolling" {
   expect scores(tab) == ["0", "0"]
   tab.reload()
   expect scores(tab) == ["0", "1"]
+}
+
+test "every kind of move outlasts a reload, however soon it comes" {
+  set_time_limit(120s)
+
+  // Each is made after this many moves of `blue_goal`, by a button and then some keys.
+  cases: List<(Int, Str, List<Str>, Move)> = [
+    (0, "Gus", ["left", "enter"], blue_goal[0]),
+    (1, "Undo run", [], :take_back),
+    (1, "Kick right: cut out", [], :kick(:right)),
+    (2, "Play on", [], :play_on),
+    (5, "Stand firm", [], :stand_firm),
+    (5, "Fern", ["up", "enter"], :run(Run { child: :fern, dx: 0, dy: -1 })),
+  ]
+  (played, button, keys, move) = each(cases)
+  var expected = History { gluing: :plain, skill: none, moves: blue_goal[..played] }
+  tab = open_saved(json.encode(expected))
+  if played == 0 { tab.click("Kick off") }
+  tab.press_in(button, "enter")
+  for key in keys { tab.press(key) }
+  wait(each(0ms, 200ms, 2s))
+  tab.reload()
+  expected.moves.push(move)
+  expect tab.stored(:tab, "match") == json.encode(expected)
+  expect heading(tab) == commentary.headline(expected.game())
 }
