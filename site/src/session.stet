@@ -51,6 +51,9 @@ pub action play(move: Move) {
   skip if running
 
   if not @game.allows(move) { return }
+
+  // It's saved at once, since the page may be reloaded before it has played out.
+  @saved.set(History { ..@history, moves: @history.moves + [move] })
   @watching = none
   var next = copy @game
   next.play(move)
@@ -61,7 +64,6 @@ pub action play(move: Move) {
   @under_way = none
   if next.goals.size > @game.goals.size { @watching = next.goals.size - 1 }
   @history.moves.push(move)
-  @saved.set(@history)
 }
 
 task play_for_page {
