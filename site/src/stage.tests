@@ -1,6 +1,6 @@
 // The field and its eight copies, against flips that were worked out by hand.
-import test_tabs { css }
-import ./steps { caption, hover_square, start_with_friend }
+import test_tabs { css, wait }
+import ./steps { caption, hover_square, pixels, stands_on, start_with_friend }
 
 with test_tabs
 
@@ -74,4 +74,17 @@ test "the arrows on two glued edges point opposite ways just if the seam is twis
   for (place, angle) in [("0 2", 90), ("11 2", right), ("2 0", 0), ("2 7", bottom)] {
     expect tab.count(css(".plane .seam [transform='translate({place}) rotate({angle})']")) == 1
   }
+}
+
+test "a click just inside a square runs to that square" {
+  tab = start_with_friend("Klein bottle")
+  tab.click("Jo")
+  (x, y) = pixels(tab, 10, 3)
+  top_edge = (y + pixels(tab, 10, 2).1) / 2.0
+  tab.point_at(css(".frame"), x, top_edge + 0.2)
+  expect caption(tab) == "Jo can take a pass here, and would have 2 shots."
+  tab.pointer_down()
+  tab.pointer_up()
+  wait(2s)
+  expect stands_on(tab, "jo", 10, 3)
 }
