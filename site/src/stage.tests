@@ -1,6 +1,6 @@
 // The field and its eight copies, against flips that were worked out by hand.
 import test_tabs { css, wait }
-import ./steps { caption, hover_square, pixels, stands_on, start_with_friend }
+import ./steps { caption, choose, hover_square, pixels, stands_on, start_with_friend }
 
 with test_tabs
 
@@ -87,4 +87,24 @@ test "a click just inside a square runs to that square" {
   tab.pointer_up()
   wait(2s)
   expect stands_on(tab, "jo", 10, 3)
+}
+
+test "all round a square's corners, a click makes the run that was previewed" {
+  set_time_limit(120s)
+  tab = start_with_friend("Klein bottle")
+  tab.set_reduced_motion(true)
+  if each(false, true) { tab.click("See all copies") }
+
+  // Gus can run to all four squares at each of these. One is on a seam, and one is in a copy.
+  (column, row) = each((3, 4), (0, 5), (2, 8))
+  (above, below) = (pixels(tab, column - 1, row - 1), pixels(tab, column, row))
+  for (dx, dy) in [(-0.05, -0.05), (0.05, -0.05), (-0.05, 0.05), (0.05, 0.05)] {
+    tab.click("Gus")
+    tab.point_at(css(".frame"), (above.0 + below.0) / 2.0 + dx, (above.1 + below.1) / 2.0 + dy)
+    shown = tab.attribute(css(".trial .gus"), "transform")
+    tab.pointer_down()
+    tab.pointer_up()
+    expect tab.attribute(css("#children .gus"), "transform") == shown
+    choose(tab, "Undo run")
+  }
 }
