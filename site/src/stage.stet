@@ -17,6 +17,9 @@ pub view MatchStage() {
   // Not every browser's click says whether a finger made it, but the event before it does.
   var is_touch = false
 
+  // A click's own place is rounded to a pixel, which may not be in the square that was previewed.
+  var released_on: Point? = none
+
   // The pointer may have moved while a replay was showing in the field's place.
   task forget_pointer { pointing.point_at(none) }
 
@@ -35,9 +38,12 @@ pub view MatchStage() {
       }
       on.pointermove={if not event.touch { pointing.point_at(point_under(event)) }}
       on.pointerleave={if not event.touch { pointing.point_at(none) }}
-      on.pointerup={@is_touch = event.touch}
+      on.pointerup={
+        @is_touch = event.touch
+        @released_on = point_under(event)
+      }
       on.click={
-        point = point_under(event)
+        point = @released_on.take() else point_under(event)
         if @is_touch {
           pointing.tap(point)
         } else if event.click_count <= 1 {
