@@ -81,3 +81,12 @@ test "a click on a gold line where it comes back over a seam scores, and so does
   click_square(tab, each(5, 6), 2)
   expect heading(tab) == "Jo scores!"
 }
+
+test "a goal isn't forecast once the focus has moved on to undoing the run" {
+  tab = start_with_friend("Klein bottle")
+  give_jo_a_shot(tab)
+  tab.focus("Kick down right: goal!")
+  expect caption(tab) == "This kick crosses 2 seams and goes between the coats."
+  tab.press("tab")
+  expect tab.is_focused("Undo run") and caption(tab) == ""
+}
