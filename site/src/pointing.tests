@@ -1,7 +1,11 @@
+import json
 import test_tabs { BrowserTab, css, open_blank_tab, wait }
+import ./commentary { forecast }
+import ./rules/history { History }
+import ./rules/position { Run }
 import ./steps {
-  advice, caption, click_square, give_jo_a_shot, heading, pixels, stands_on, start_with_friend,
-  take_spare_turns,
+  advice, caption, click_square, give_jo_a_shot, heading, open_saved, pixels, stands_on,
+  start_with_friend, take_spare_turns,
 }
 
 with test_tabs
@@ -89,4 +93,25 @@ test "a goal isn't forecast once the focus has moved on to undoing the run" {
   expect caption(tab) == "This kick crosses 2 seams and goes between the coats."
   tab.press("tab")
   expect tab.is_focused("Undo run") and caption(tab) == ""
+}
+
+test "tabbing either way through the kicks previews just the one that has the focus" {
+  (from, key) = each(("See all copies", "tab"), ("Undo run", "shift+tab"))
+  directions: List<Direction> = if key == "tab" { Direction.all } else { Direction.all.reversed() }
+  saved = History {
+    gluing: :twisted_ends,
+    skill: none,
+    moves: [:run(Run { child: :jo, dx: 1, dy: 2 })],
+  }
+
+  tab = open_saved(json.encode(saved))
+  tab.focus(from)
+  for direction in directions {
+    tab.press(key)
+    expect caption(tab) == forecast(saved.game(), :kick(direction))
+      and tab.count(css(".trail")) == 1
+  }
+
+  tab.press(key)
+  expect caption(tab) == "" and tab.count(css(".trail")) == 0
 }
