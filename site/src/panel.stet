@@ -104,6 +104,7 @@ view KickButton(pass: Pass) {
     on.pointerenter={pointing.point_at(pass.point_at(1))}
     on.pointerleave={pointing.point_at(none)}
     on.focus={pointing.point_at(pass.point_at(1))}
+    on.blur={pointing.point_at(none)}
     on.click={
       pointing.point_at(none)
       session.play(:kick(pass.direction))
