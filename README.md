@@ -72,15 +72,14 @@ Those are only tested.
 - Proved: its list of shots has every kick that could score in the next turn, whichever attacker runs
   first and however many seams the ball crosses (threats.stet). The list can also have a *decoy*: a
   shot that can't be taken, because both teammates are standing in its way.
-- Proved: no placement leaves fewer shots than the one that it chooses. If any placement closes them
-  all, or all but one decoy, the next turn can't score (defense.stet).
+- Proved: if any placement would keep the next turn from scoring, the one that it chooses does. No
+  placement that's as safe leaves fewer shots (defense.stet).
 - Proved: it chooses that placement at every skill (opponent.stet), and plays no move but the one that
   it chose (session.stet). That last proof relies on Stet's experimental model of a page.
 - Proved: until the match is won, the move that it chooses is allowed. Once it has run, it scores if
   any kick can (opponent.stet).
-- Only tested: that two decoys at once cost it no goal, that it takes its turn and is given the
-  match as it stands, and its other choices in attack. How it breaks the remaining ties between
-  placements is a rule of thumb.
+- Only tested: that it takes its turn and is given the match as it stands, and its other choices in
+  attack. How it breaks the remaining ties between placements is a rule of thumb.
 
 **The teams take turns, and a goal is the kicker's.**
 - Proved: an attacker runs and then there's one kick. If an attacker gets it and a kick is left, the

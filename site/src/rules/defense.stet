@@ -14,30 +14,33 @@ pub fn place_defender(position: Position) -> Run? {
   spec shots_left = shots(placed(position, result)).size
   claim if result is some(run) { is_defender_run(position, run) }
 
-  // Neither standing firm nor any other run would leave fewer shots.
-  claim shots_left <= shots(position).size
+  // If the attackers can then score, they could after standing firm or any other run.
+  spec is_beaten = can_score(placed(position, result))
+  claim if is_beaten { can_score(position) }
   claim every run: Run {
-    if is_defender_run(position, run) { shots_left <= shots(position.after(run)).size }
+    if is_beaten and is_defender_run(position, run) { can_score(position.after(run)) }
   }
 
-  // If the attackers can then score, they could after any placement that leaves as few shots.
-  spec is_beaten = can_score(placed(position, result))
-  claim if is_beaten and not can_score(position) { shots_left < shots(position).size }
+  // No choice that's as safe would leave fewer shots.
+  claim if is_beaten or not can_score(position) { shots_left <= shots(position).size }
   claim every run: Run {
-    if is_beaten and is_defender_run(position, run) and not can_score(position.after(run)) {
-      shots_left < shots(position.after(run)).size
+    if is_defender_run(position, run) and (is_beaten or not can_score(position.after(run))) {
+      shots_left <= shots(position.after(run)).size
     }
   }
 
   var best: Run? = none, least = danger(position)
   runs = position.runs(position.defenders())
   for i, run in runs {
-    invariant least.0 == shots(placed(position, best)).size
-    invariant every tried in runs[..i] { least.0 <= shots(position.after(tried)).size }
-    invariant least.1 == can_score(placed(position, best))
+    invariant least.0 == can_score(placed(position, best))
+    invariant least.1 == shots(placed(position, best)).size
     invariant every tried in runs[..i] {
-      if least.1 and not can_score(position.after(tried)) {
-        least.0 < shots(position.after(tried)).size
+      if least.0 { can_score(position.after(tried)) }
+    }
+
+    invariant every tried in runs[..i] {
+      if least.0 or not can_score(position.after(tried)) {
+        least.1 <= shots(position.after(tried)).size
       }
     }
 
@@ -65,10 +68,10 @@ pub proof fn saves_what_it_can(position: Position, save: Run, run: Run, directio
 }
 
 // If a run or standing firm would stop every goal, the next turn doesn't score, even if that save
-// leaves a shot on the list because both teammates stand in it. Two such shots are left to a test.
+// leaves shots on the list because both teammates stand in them.
 pub proof fn is_not_decoyed(position: Position, save: Run?, run: Run, direction: Direction) {
   require if save is some(saving_run) { is_defender_run(position, saving_run) }
-  require is_safe(placed(position, save)) and shots(placed(position, save)).size <= 1
+  require is_safe(placed(position, save))
 
   spec defended = placed(position, place_defender(position))
 
@@ -101,9 +104,9 @@ spec fn placed(position: Position, choice: Run?) -> Position {
   if choice is some(run) and position.allows(run) { position.after(run) } else { position }
 }
 
-// Open shots matter most, and then whether any of them can be taken. The rest only breaks ties.
-fn danger(position: Position) -> (Int, Bool, Int) {
-  (shots(position).size, can_score(position), exposure(position))
+// Stopping a goal matters most, and then how many shots are left. The rest only breaks ties.
+fn danger(position: Position) -> (Bool, Int, Int) {
+  (can_score(position), shots(position).size, exposure(position))
 }
 
 fn can_score(position: Position) -> Bool {

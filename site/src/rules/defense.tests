@@ -50,7 +50,7 @@ fn concedes(position: Position) -> Bool {
 }
 
 // These are the only ways for Gus and Jo to stand in two shots at once.
-test "two decoys at once cost the page no goal" (blues: [Square; 3]) {
+test "two decoys at once cost the page no goal, and no extra shot" (blues: [Square; 3]) {
   for (gluing, reds) in [
     (Gluing.plain, [at(6, 0), at(8, 2), at(4, 2)]),
     (Gluing.plain, [at(6, 0), at(8, 5), at(4, 5)]),
@@ -61,7 +61,9 @@ test "two decoys at once cost the page no goal" (blues: [Square; 3]) {
   ] {
     squares = [reds[0], reds[1], reds[2], blues[0], blues[1], blues[2]]
     position = Position.arranged(gluing, :fern, squares) else continue
-    expect not concedes(defended(position))
-      or (concedes(position) and position.runs(:blue).all(run => concedes(position.after(run))))
+    chosen = defended(position)
+    options = [position] + position.runs(:blue).map(run => position.after(run))
+    expect not concedes(chosen) or options.all(concedes)
+    expect options.all(option => shots(chosen).size <= shots(option).size)
   }
 }
