@@ -29,3 +29,12 @@ test "the page takes a shot that goes the long way round" {
   game.play(choose_move(game, skill, 2))
   expect game.score(:red) == 1 and game.goals[0].shot.seams() > 0
 }
+
+// Jo would have a decoy on (10, 2), behind Fern and Gus, so one defender could stop her there.
+test "the hard page takes a sure goal, and isn't tempted by its own decoy" {
+  set_time_limit(120s)
+  reds = [at(9, 1), at(4, 5), at(0, 5)]
+  var game = Game.starting_at(arrange(:twisted_sides, reds, [at(4, 6), at(4, 3), at(8, 3)]))
+  for seed in 1..=5 { game.play(choose_move(game, :hard, seed)) }
+  expect game.score(:red) == 1
+}
