@@ -85,12 +85,12 @@ pub proof fn is_not_decoyed(position: Position, save: Run?, run: Run, direction:
   prove defended.runs(defended.attackers()).has(run)
 }
 
-spec fn is_defender_run(position: Position, run: Run) -> Bool {
+pub spec fn is_defender_run(position: Position, run: Run) -> Bool {
   run.child.team == position.defenders() and position.allows(run)
 }
 
 // Whoever runs in the attackers' next turn, no kick then scores.
-spec fn is_safe(position: Position) -> Bool {
+pub spec fn is_safe(position: Position) -> Bool {
   every run: Run {
     every direction: Direction {
       if run.child.team == position.holder.team and position.allows(run) {

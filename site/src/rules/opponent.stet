@@ -1,7 +1,7 @@
 // How the page chooses its moves. Skill only changes how it attacks, and never how it defends.
 import json { Json }
 import random { Rng }
-import ./defense { place_defender }
+import ./defense { is_defender_run, is_safe, place_defender }
 import ./game { Game, Move }
 import ./pass { Pass, choices, kick, scoring_kicks }
 import ./position { Position, Run }
@@ -88,5 +88,11 @@ fn promise(position: Position, skill: Skill) -> Int {
 }
 
 fn is_unstoppable(position: Position) -> Bool {
+  // Whatever the defenders do, some run and kick then scores.
+  claim if result { not is_safe(position) }
+  claim every run: Run {
+    if result and is_defender_run(position, run) { not is_safe(position.after(run)) }
+  }
+
   position.runs(position.defenders()).all(run => not shots(position.after(run)).is_empty())
 }
