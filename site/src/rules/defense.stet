@@ -109,7 +109,9 @@ fn danger(position: Position) -> (Bool, Int, Int) {
   (can_score(position), shots(position).size, exposure(position))
 }
 
-fn can_score(position: Position) -> Bool {
+pub fn can_score(position: Position) -> Bool {
+  claim if result { not is_safe(position) }
+
   shots(position).any(direction => can_be_taken(position, direction))
 }
 

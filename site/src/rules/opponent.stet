@@ -1,11 +1,11 @@
 // How the page chooses its moves. Skill only changes how it attacks, and never how it defends.
 import json { Json }
 import random { Rng }
-import ./defense { is_defender_run, is_safe, place_defender }
+import ./defense { can_score, is_defender_run, is_safe, place_defender }
 import ./game { Game, Move }
 import ./pass { Pass, choices, kick, scoring_kicks }
 import ./position { Position, Run }
-import ./threats { shots }
+import ./threats { can_be_taken, shots }
 
 // An easy opponent looks for any shot, a fair one for the most shots, and a hard one for shots that
 // no defender can close in time.
@@ -79,11 +79,11 @@ fn worth(pass: Pass, skill: Skill) -> Int {
 }
 
 fn promise(position: Position, skill: Skill) -> Int {
-  open = shots(position).size
+  open = shots(position).count(direction => can_be_taken(position, direction))
   match skill {
     :easy => min(open, 1)
     :fair => open
-    :hard => if open > 0 and is_unstoppable(position) { worth_of_unstoppable } else { open }
+    :hard => if is_unstoppable(position) { worth_of_unstoppable } else { open }
   }
 }
 
@@ -94,5 +94,6 @@ fn is_unstoppable(position: Position) -> Bool {
     if result and is_defender_run(position, run) { not is_safe(position.after(run)) }
   }
 
-  position.runs(position.defenders()).all(run => not shots(position.after(run)).is_empty())
+  can_score(position)
+    and position.runs(position.defenders()).all(run => can_score(position.after(run)))
 }
