@@ -33,6 +33,15 @@ pub fn choose_move(game: Game, skill: Skill, seed: Int) -> Move {
     }
   }
 
+  // If any run would leave it a kick that scores, it makes such a run.
+  claim every other: Run {
+    if game.phase == :running
+        and game.allows(:run(other))
+        and not scoring_kicks(game.position.after(other)).is_empty() {
+      result is :run(run) and not scoring_kicks(game.position.after(run)).is_empty()
+    }
+  }
+
   // If it can score with this kick, it does.
   claim if game.phase is :kicking(_) and not scoring_kicks(game.position).is_empty() {
     result is :kick(direction) and kick(game.position, direction).ending == :scored
@@ -48,10 +57,23 @@ pub fn choose_move(game: Game, skill: Skill, seed: Int) -> Move {
 }
 
 fn best_run(position: Position, skill: Skill, edit rng: Rng) -> Run {
+  claim result.child.team == position.attackers() and position.allows(result)
+  claim every run in position.runs(position.attackers()) {
+    if sets_up_goal(position, run) { sets_up_goal(position, result) }
+  }
+
   var runs = position.runs(position.attackers())
   rng.shuffle(edit runs)
+  prove every run in position.runs(position.attackers()) { runs.has(run) }
+
+  // Weighing the passes is slowest when there's a shot already, and then it isn't needed.
+  if runs.first_where(run => sets_up_goal(position, run)) is some(run) { return run }
   best = runs.max_by(run => worth(best_pass(position.after(run), skill, edit rng), skill))
   best else panic("five children can't fill every square that the sixth could run to")
+}
+
+fn sets_up_goal(position: Position, run: Run) -> Bool {
+  not scoring_kicks(position.after(run)).is_empty()
 }
 
 fn best_pass(position: Position, skill: Skill, edit rng: Rng) -> Pass {
