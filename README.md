@@ -11,6 +11,20 @@ in Chromium.
     stet prove --thorough              # proves the claims
     stet test --thorough --scripts     # runs the tests, many of them in Chromium
 
+## Questions for the owner
+
+What's said with two or more kicks left, or while placing a defender, is as the owner asked to keep it.
+It can mislead in two ways.
+
+1. **Should a decoy be drawn in gold and counted?** A *decoy* is a shot that can't be taken, because
+   both teammates are standing in its way. An attacker can be promised one, and a defender can close it
+   in place of a real shot. On the Doughnut, run Gus to (1, 5) and pass to him, stand firm, run Fern to
+   (2, 6), kick up, and place Ravi on (0, 1). Jo's run to (10, 3) then says that she "would have 1 shot",
+   but once she has the ball, she has none. The alternative is to leave decoys out, as the last turn does.
+2. **If the child with the ball has a shot, should a run's preview speak of it?** The gold lines are that
+   child's, but the words are about a pass to the runner, and don't warn of a run that blocks the shot.
+   The alternative is the last turn's "With Gus here, Jo has 1 shot."
+
 ## How to play
 
 1. **Move one child,** up to 4 steps along the rows and columns. Nobody runs with the ball, or stops
@@ -23,9 +37,11 @@ in Chromium.
 An attack has four kicks. When it ends, everyone lines up again, and the other team attacks the same
 goal. The first to three goals wins.
 
-Click a child, then a square, then where to kick. Any copy of a square will do. Pointing shows what a
-move would lead to. On a touch screen, one tap shows it and a second makes it. On the field, the arrow
-keys point and Enter chooses. A match outlasts a reload, but not the closing of its tab.
+Click a child, then a square, and then a teammate, a gold line or the goal. Any copy of those will do.
+A click anywhere else kicks toward that place, as does one on the eight squares round the ball.
+Pointing shows what a move would lead to. On a touch screen, one tap shows it and a second makes it. On
+the field, the arrow keys point and Enter chooses. A match outlasts a reload, even in the middle of a
+move, but not the closing of its tab.
 
 With one kick left, pointing at an attacker's run counts the kicks that would then score for the child
 with the ball, and just those are gold. If there are none, any pass to the runner is drawn in white.
@@ -56,7 +72,8 @@ Those are only tested.
 - Proved: whichever copy is pointed at, a child who's picked is on its true square, and a run ends
   there. No run that's allowed is refused (intent.stet).
 - Only tested: that all eight copies, and the further ones in a replay, are drawn with the right flips
-  under each gluing. So are finding the square under the pointer, and aiming a kick.
+  under each gluing, and that a replay shows each child on just one square of a field. So are finding
+  the square under the pointer, and aiming a kick.
 
 **A pass crosses each seam by the chosen gluing, and stops at the first interception.**
 - Proved: a straight line over the copies visits the same squares as a ball that's moved a square at
@@ -70,14 +87,13 @@ Those are only tested.
 
 **The opponent checks wrapped shots as thoroughly as direct ones.**
 - Proved: its list of shots has every kick that could score in the next turn, whichever attacker runs
-  first and however many seams the ball crosses (threats.stet). The list can also have a *decoy*: a
-  shot that can't be taken, because both teammates are standing in its way.
+  first and however many seams the ball crosses (threats.stet). The list can also have decoys.
 - Proved: if any placement would keep the next turn from scoring, the one that it chooses does. No
   placement that's as safe leaves fewer shots (defense.stet).
 - Proved: it chooses that placement at every skill (opponent.stet), and plays no move but the one that
   it chose (session.stet). That last proof relies on Stet's experimental model of a page.
-- Proved: until the match is won, the move that it chooses is allowed. Once it has run, it scores if
-  any kick can (opponent.stet).
+- Proved: until the match is won, the move that it chooses is allowed. If some run and kick would
+  score in this turn, it scores. No defender can stop what it takes for a sure goal (opponent.stet).
 - Only tested: that it takes its turn and is given the match as it stands, and its other choices in
   attack. How it breaks the remaining ties between placements is a rule of thumb.
 
@@ -110,15 +126,16 @@ Those are only tested.
   child with the ball can score in that turn. While a run is pointed at, they're exactly the kicks
   that would then score (chalk.stet).
 - Only tested: the words and the dotted lanes.
+- Not kept: before the last turn, a decoy is still offered. See the first question above.
 
 **Every lane's end is marked somewhere on the fields that are drawn.**
 - Proved: the place for a lane's mark is its end, if that's on one of the nine fields, and otherwise
   the true square where the ball stops (drawing/trails.stet).
 - Only tested: that the right mark is drawn there. One on a copy may need "See all copies" to be seen.
 
-All else that's drawn or said is only tested. Three things are checked as the page runs, and would
-panic if they failed: that a line-up puts everyone where they may stand, that a run that's previewed is
-allowed, and that the page has some run to make when it attacks.
+All else that's drawn or said is only tested. Some things are checked as the page runs, and would
+panic if they failed, such as that a line-up puts everyone where they may stand, that a run that's
+previewed is allowed, and that the page has some run to make. `stet review --guards` lists them all.
 
 ## The code
 
