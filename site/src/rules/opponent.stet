@@ -64,7 +64,6 @@ fn best_run(position: Position, skill: Skill, edit rng: Rng) -> Run {
 
   var runs = position.runs(position.attackers())
   rng.shuffle(edit runs)
-  prove every run in position.runs(position.attackers()) { runs.has(run) }
 
   // Weighing the passes is slowest when there's a shot already, and then it isn't needed.
   if runs.first_where(run => sets_up_goal(position, run)) is some(run) { return run }
