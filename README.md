@@ -93,7 +93,8 @@ Those are only tested.
 - Proved: it chooses that placement at every skill (opponent.stet), and plays no move but the one that
   it chose (session.stet). That last proof relies on Stet's experimental model of a page.
 - Proved: until the match is won, the move that it chooses is allowed. If some run and kick would
-  score in this turn, it scores. No defender can stop what it takes for a sure goal (opponent.stet).
+  score in this turn, it scores. If it counts a position as unstoppable, every placement leaves a shot
+  that a run can make good (opponent.stet).
 - Only tested: that it takes its turn and is given the match as it stands, and its other choices in
   attack. How it breaks the remaining ties between placements is a rule of thumb.
 
