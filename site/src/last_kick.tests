@@ -1,22 +1,11 @@
 // What the page says and draws when an attack has one kick left.
 import test_tabs { BrowserTab, css }
 import ./steps {
-  advice, caption, choose, click_square, heading, hover_square, run_to, start_with_friend,
-  take_spare_turns,
+  advice, caption, choose, click_square, down_right, expect_gold_lines, heading, hover_square,
+  pass_to_gus_with_fern_on, run_to, start_with_friend, take_spare_turns, up_right,
 }
 
 with test_tabs
-
-// These are Jo's two shots from (10, 3), on the Doughnut.
-const up_right = "M10.50 3.50L17.50 -3.50"
-const down_right = "M10.50 3.50L17.50 10.50"
-
-fn expect_gold_lines(tab: BrowserTab, paths: [Str]) {
-  expect tab.count(css(".trail.shot")) == paths.size
-  for path in paths {
-    expect tab.count(css(".trail.shot .straight[d='{path}']")) == 1
-  }
-}
 
 test "the last kick offers no shot after a pass, and says that a pass ends the attack" {
   tab = start_with_friend("Doughnut")
@@ -63,13 +52,7 @@ test "a run shows the runner's shots with two kicks left, and the kicker's with 
 
 // Jo gets the ball with one kick left. Gus is in the way of her shot down right.
 fn pass_to_jo_with_fern_on(x: Int, y: Int) -> BrowserTab {
-  tab = start_with_friend("Doughnut")
-  run_to(tab, "Gus", 1, 5)
-  choose(tab, "Kick down: to Gus")
-  choose(tab, "Stand firm")
-  run_to(tab, "Fern", x, y)
-  choose(tab, "Kick up: to Gus")
-  choose(tab, "Stand firm")
+  tab = pass_to_gus_with_fern_on(x, y)
   run_to(tab, "Jo", 10, 3)
   choose(tab, "Kick up left: to Jo")
   tab

@@ -80,3 +80,26 @@ pub fn take_spare_turns(tab: BrowserTab, turns: Int) {
     choose(tab, "Stand firm")
   }
 }
+
+// Gus has the ball on (1, 5), with two kicks left.
+pub fn pass_to_gus_with_fern_on(x: Int, y: Int) -> BrowserTab {
+  tab = start_with_friend("Doughnut")
+  run_to(tab, "Gus", 1, 5)
+  choose(tab, "Kick down: to Gus")
+  choose(tab, "Stand firm")
+  run_to(tab, "Fern", x, y)
+  choose(tab, "Kick up: to Gus")
+  choose(tab, "Stand firm")
+  tab
+}
+
+// These are Jo's two shots from (10, 3), on the Doughnut.
+pub const up_right = "M10.50 3.50L17.50 -3.50"
+pub const down_right = "M10.50 3.50L17.50 10.50"
+
+pub fn expect_gold_lines(tab: BrowserTab, paths: [Str]) {
+  expect tab.count(css(".trail.shot")) == paths.size
+  for path in paths {
+    expect tab.count(css(".trail.shot .straight[d='{path}']")) == 1
+  }
+}
