@@ -3,7 +3,7 @@ import ./intent { Intent, Mistake }
 import ./rules/game { Game, Goal }
 import ./rules/pass { Pass, choices, kick, pass_to, scoring_kicks }
 import ./rules/position { Position, Run, longest_run }
-import ./rules/threats { shots }
+import ./rules/threats { real_shots, shots }
 
 pub fn headline(game: Game) -> Text {
   if game.winner() is some(team) {
@@ -35,6 +35,12 @@ fn verdict(pass: Pass) -> Text {
 }
 
 pub fn advice(game: Game) -> Text {
+  // The defenders are told of just the shots that can be taken.
+  spec count = real_shots(game.position).size
+  claim if game.phase == :defending {
+    result.starts_with("{game.position.holder.label} has {shot_count(count)}")
+  }
+
   holder = game.position.holder.label
   open = game.shots_on_offer().size
   can_score = choices(game.position).any(pass => pass.ending == :scored)
@@ -71,6 +77,10 @@ pub fn tally(goal: Goal) -> Text {
 
 // Says what would come of the move that's being pointed at.
 pub fn forecast(game: Game, intent: Intent) -> Text {
+  claim if game.phase == :defending and intent is :run(run) and game.allows(:run(run)) {
+    result.ends_with(" {shot_count(real_shots(game.position.after(run)).size)}.")
+  }
+
   position = game.position
   match intent {
     :pick(child) => "{child.label} can run up to {longest_run} steps."
@@ -88,6 +98,10 @@ fn holder_forecast(position: Position, run: Run, count: Int) -> Text {
 }
 
 fn attacking_forecast(position: Position, run: Run) -> Text {
+  claim if pass_to(position.after(run), run.child) is not none {
+    result.ends_with(" {shot_count(real_shots(position.after(run).held_by(run.child)).size)}.")
+  }
+
   after = position.after(run)
   if pass_to(after, run.child) is none { return "No pass can reach {run.child.label} here." }
 

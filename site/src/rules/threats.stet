@@ -53,9 +53,22 @@ pub fn shots(position: Position) -> List<Direction> {
   Direction.all.filter(direction => shot_toward(position, direction) is not none)
 }
 
-// The shots that a person is shown are the ones that the page checks, once each.
+// The kicks that the child with the ball could score with, after one allowed run by a teammate.
+pub spec fn real_shots(position: Position) -> [Direction] {
+  Direction.all.filter(direction => is_real_shot(position, direction))
+}
+
+spec fn is_real_shot(position: Position, direction: Direction) -> Bool {
+  any run: Run {
+    run.child.team == position.holder.team
+      and position.allows(run)
+      and kick(position.after(run), direction).ending == :scored
+  }
+}
+
+// The shots that a person is shown are just those that can be taken, once each.
 pub fn open_shots(position: Position) -> List<Pass> {
-  claim result.map(shot => shot.direction) == shots(position)
+  claim result.map(shot => shot.direction) == real_shots(position)
   claim every shot in result { shot_toward(position, shot.direction) == shot }
 
   Direction.all.filter_map(direction => shot_toward(position, direction))
