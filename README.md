@@ -11,20 +11,6 @@ in Chromium.
     stet prove --thorough              # proves the claims
     stet test --thorough --scripts     # runs the tests, many of them in Chromium
 
-## Questions for the owner
-
-What's said with two or more kicks left, or while placing a defender, is as the owner asked to keep it.
-It can mislead in two ways.
-
-1. **Should a decoy be drawn in gold and counted?** A *decoy* is a shot that can't be taken, because
-   both teammates are standing in its way. An attacker can be promised one, and a defender can close it
-   in place of a real shot. On the Doughnut, run Gus to (1, 5) and pass to him, stand firm, run Fern to
-   (2, 6), kick up, and place Ravi on (0, 1). Jo's run to (10, 3) then says that she "would have 1 shot",
-   but once she has the ball, she has none. The alternative is to leave decoys out, as the last turn does.
-2. **If the child with the ball has a shot, should a run's preview speak of it?** The gold lines are that
-   child's, but the words are about a pass to the runner, and don't warn of a run that blocks the shot.
-   The alternative is the last turn's "With Gus here, Jo has 1 shot."
-
 ## How to play
 
 1. **Move one child,** up to 4 steps along the rows and columns. Nobody runs with the ball, or stops
@@ -43,10 +29,13 @@ Pointing shows what a move would lead to. On a touch screen, one tap shows it an
 the field, the arrow keys point and Enter chooses. A match outlasts a reload, even in the middle of a
 move, but not the closing of its tab.
 
+A child *has a shot* if, with the ball, they could score with that kick after one allowed run by a
+teammate. Only those are gold or counted, for either team. A *decoy* is a line to the goal that has both
+teammates in its way, so it isn't a shot.
+
 With one kick left, pointing at an attacker's run counts the kicks that would then score for the child
 with the ball, and just those are gold. If there are none, any pass to the runner is drawn in white.
-Until a run is pointed at, a shot is gold only if some run would let it score. Pointing at a kick that
-reaches a teammate, or comes back to the kicker, says that it ends the attack.
+Pointing at a kick that reaches a teammate, or comes back to the kicker, says that it ends the attack.
 
 The brief left some things open, which were decided like this:
 
@@ -54,13 +43,12 @@ The brief left some things open, which were decided like this:
 - A team without the ball can't pass, so it places a defender between the attackers' turns.
 - A safe pass can nearly always be found, so without a limit on kicks the ball would never be lost.
 - The page's skill changes only how it attacks.
-- If the page can't close every shot, it would rather leave one that both teammates are standing in,
-  since one run can't clear that.
+- If the page can't close every line to the goal, it would rather leave a decoy.
 
 ## The rules that it keeps
 
-The claims are in site/src, mostly in rules/. Each is about calls that return, and none says that the
-code can't panic. No claim says what a view draws. They take as given the field's size, the squares of
+The claims are in site/src, mostly in rules/. Each is about calls that return, and only a kick is
+proved not to panic. No claim says what a view draws. They take as given the field's size, the squares of
 the goal and the box, the tables of directions, gluings and teams, and the numbers under "How to play".
 Those are only tested.
 
@@ -113,21 +101,21 @@ Those are only tested.
   each of the others where the last one ended (unroll.stet).
 - Only tested: drawing those lines, and the same passes on the true field.
 
-**The shots that are shown are the ones that the opponent checks.**
-- Proved: each shot on its list has one line, which goes that shot's way and ends in the goal. If a
-  run lets that kick score, the ball stops just there (threats.stet).
+**The shots that are shown and counted are just those that can be taken.**
+- Proved: a kick has a line just if some allowed run by a teammate would let it score, and then it has
+  one. It goes that kick's way, and ends in the goal just where the ball would stop (threats.stet).
 - Proved: those lines are the ones that are chosen for the defenders, with or without a run pointed
-  at. The attackers get them until they point at a run, apart from decoys in their last turn, so no
-  shot that a run could make good is left out (game.stet, chalk.stet).
-- Only tested: the counts in the advice, and the shots that are shown for an attacker's run while two
-  or more kicks are left.
+  at, and for the attackers until they point at a run or make one (game.stet, chalk.stet).
+- Proved: the defenders' advice, a defender's preview, and the shots that a runner "would have" all
+  give that number (commentary.stet).
+- Only tested: the attackers' advice, how a number is put into words, and the lines for an attacker's
+  run while two or more kicks are left.
 
 **A preview never offers a shot that the attack has no kick left to take.**
 - Proved: in the attackers' last turn, each shot that's chosen for a solid gold line is one that the
   child with the ball can score in that turn. While a run is pointed at, they're exactly the kicks
   that would then score (chalk.stet).
 - Only tested: the words and the dotted lanes.
-- Not kept: before the last turn, a decoy is still offered. See the first question above.
 
 **Every lane's end is marked somewhere on the fields that are drawn.**
 - Proved: the place for a lane's mark is its end, if that's on one of the nine fields, and otherwise

@@ -3,7 +3,7 @@ import ./intent { Intent, Mistake }
 import ./rules/game { Game, Goal }
 import ./rules/pass { Pass, choices, kick, pass_to, scoring_kicks }
 import ./rules/position { Position, Run, longest_run }
-import ./rules/threats { real_shots, shots }
+import ./rules/threats { open_shots, real_shots }
 
 pub fn headline(game: Game) -> Text {
   if game.winner() is some(team) {
@@ -87,7 +87,7 @@ pub fn forecast(game: Game, intent: Intent) -> Text {
     :run(run) if game.is_last_turn() =>
       holder_forecast(position, run, scoring_kicks(position.after(run)).size)
     :run(run) if run.child.team == position.attackers() => attacking_forecast(position, run)
-    :run(run) => holder_forecast(position, run, shots(position.after(run)).size)
+    :run(run) => holder_forecast(position, run, open_shots(position.after(run)).size)
     :kick(direction) => pass_forecast(kick(position, direction), game.is_last_turn())
     :mistake(mistake) => explanation(mistake)
   }
@@ -105,7 +105,7 @@ fn attacking_forecast(position: Position, run: Run) -> Text {
   after = position.after(run)
   if pass_to(after, run.child) is none { return "No pass can reach {run.child.label} here." }
 
-  count = shots(after.held_by(run.child)).size
+  count = open_shots(after.held_by(run.child)).size
   "{run.child.label} can take a pass here, and would have {shot_count(count)}."
 }
 

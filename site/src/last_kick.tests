@@ -71,8 +71,8 @@ test "before the last run, both teams see a shot that one teammate could step ou
 
 test "the last kick offers no shot that both teammates would have to step out of" {
   tab = pass_to_jo_with_fern_on(2, 6)
-  expect_gold_lines(tab, [up_right, down_right])
-  expect advice(tab) == "Jo has 2 shots. Get a defender on or beside each gold line."
+  expect_gold_lines(tab, [up_right])
+  expect advice(tab) == "Jo has 1 shot. Get a defender on or beside each gold line."
   run_to(tab, "Ravi", 0, 1)
   hover_square(tab, 1, 5)
   expect tab.count(css(".plane .shot")) == 0

@@ -5,7 +5,7 @@ import ./line_up
 import ./pass { Pass, are_linked, is_picked_up, kick, scoring_kicks }
 import ./position { Position, Run }
 import ./teams { Child, Team }
-import ./threats { can_be_taken, open_shots }
+import ./threats { open_shots }
 
 pub const kicks_per_attack = 4
 pub const goals_to_win = 3
@@ -96,13 +96,11 @@ pub fn Game.is_last_turn(self) -> Bool { @kicks_left() == 1 and @phase is :runni
 pub fn Game.shots_on_offer(self) -> List<Pass> {
   claim if @phase is :kicking(_) {
     result == scoring_kicks(@position)
-  } else if @phase != :running or @kicks_left() > 1 {
+  } else {
     result == open_shots(@position)
   }
 
-  if @phase is :kicking(_) { return scoring_kicks(@position) }
-  if not @is_last_turn() { return open_shots(@position) }
-  open_shots(@position).filter(shot => can_be_taken(@position, shot.direction))
+  if @phase is :kicking(_) { scoring_kicks(@position) } else { open_shots(@position) }
 }
 
 // Before the attackers' run, no shot is left out that it could make good.

@@ -51,6 +51,8 @@ pub fn obstacle(position: Position, square: Square) -> Ending? {
 }
 
 pub fn kick(position: Position, direction: Direction) -> Pass {
+  claim never panics
+  claim terminates
   claim result.position == position and result.direction == direction
 
   // The ball rolls until the first thing that stops it, or else as far as it can.

@@ -42,6 +42,8 @@ pub fn shot_toward(position: Position, direction: Direction) -> Pass? {
   none
 }
 
+// The page's own list. It includes decoys, which have both teammates in their way, so it isn't for
+// showing.
 pub fn shots(position: Position) -> List<Direction> {
   claim every direction: Direction {
     result.has(direction) == (shot_toward(position, direction) is not none)
@@ -59,23 +61,42 @@ pub spec fn real_shots(position: Position) -> [Direction] {
 }
 
 spec fn is_real_shot(position: Position, direction: Direction) -> Bool {
-  any run: Run {
-    run.child.team == position.holder.team
-      and position.allows(run)
-      and kick(position.after(run), direction).ending == :scored
-  }
+  any run: Run { scores_after(position, run, direction) }
+}
+
+spec fn scores_after(position: Position, run: Run, direction: Direction) -> Bool {
+  run.child.team == position.holder.team
+    and position.allows(run)
+    and kick(position.after(run), direction).ending == :scored
 }
 
 // The shots that a person is shown are just those that can be taken, once each.
 pub fn open_shots(position: Position) -> List<Pass> {
   claim result.map(shot => shot.direction) == real_shots(position)
-  claim every shot in result { shot_toward(position, shot.direction) == shot }
+  claim every shot in result {
+    shot_toward(position, shot.direction) == shot and is_real_shot(position, shot.direction)
+  }
 
-  Direction.all.filter_map(direction => shot_toward(position, direction))
+  var found = List<Pass>()
+  for i, direction in Direction.all {
+    invariant found.map(shot => shot.direction)
+      == Direction.all[..i].filter(tried => is_real_shot(position, tried))
+
+    line = shot_toward(position, direction) else {
+      proof no_shot_without_line(position, direction)
+      continue
+    }
+
+    if can_be_taken(position, direction) { found.push(line) }
+  }
+
+  found
 }
 
 // Whether some run lets a kick score. One run can't take both teammates out of a shot's way.
 pub fn can_be_taken(position: Position, direction: Direction) -> Bool {
+  claim result == is_real_shot(position, direction)
+
   position.runs(position.attackers())
     .any(run => kick(position.after(run), direction).ending == :scored)
 }
@@ -102,6 +123,16 @@ pub proof fn no_shot_is_missed(position: Position, run: Run, direction: Directio
 
     only_a_teammate_moves(position, run, pass.last_square())
     prove is_open(position, direction, pass.length)
+  }
+}
+
+proof fn no_shot_without_line(position: Position, direction: Direction) {
+  require shot_toward(position, direction) is none
+
+  claim every run: Run { not scores_after(position, run, direction) } by {
+    if run.child.team == position.attackers() and position.allows(run) {
+      no_shot_is_missed(position, run, direction)
+    }
   }
 }
 
