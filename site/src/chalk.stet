@@ -1,4 +1,5 @@
 // The marks on the grass that help someone choose a move.
+import ./commentary { forecast, shot_count }
 import ./drawing/figures { Figure }
 import ./drawing/plane { middle_of }
 import ./drawing/trails { Lane, Trail }
@@ -69,7 +70,7 @@ pub view PassMarks(game: Game, preview: Intent?) {
   for i, pass in passes_to_trace(game, preview) key i { <Trail pass={pass}/> }
 }
 
-fn passes_to_trace(game: Game, preview: Intent?) -> List<Pass> {
+pub fn passes_to_trace(game: Game, preview: Intent?) -> List<Pass> {
   spec is_last_turn = game.kicks_left() == 1 and game.phase is :running | :kicking(_)
 
   // No shot is offered that the attack has no kick left to take.
@@ -92,6 +93,17 @@ fn passes_to_trace(game: Game, preview: Intent?) -> List<Pass> {
     result == open_shots(game.position.after(run))
   }
 
+  // An attacker's run shows the kicks that would then score. Only if there are none does it show
+  // the runner's own shots, and those need a pass to them and a kick to spare.
+  claim if game.phase == :running and preview is some(:run(run)) {
+    after = game.position.after(run)
+    is_for_runner = scoring_kicks(after).is_empty()
+      and pass_to(after, run.child) is not none
+      and game.kicks_left() > 1
+    gold_lines(result)
+      == if is_for_runner { open_shots(after.held_by(run.child)) } else { scoring_kicks(after) }
+  }
+
   position = game.position
   match preview {
     some(:kick(direction)) => [kick(position, direction)]
@@ -99,6 +111,19 @@ fn passes_to_trace(game: Game, preview: Intent?) -> List<Pass> {
     some(:run(run)) => prospects(game, run)
     else => game.shots_on_offer()
   }
+}
+
+spec fn gold_lines(passes: [Pass]) -> [Pass] { passes.filter(pass => pass.ending == :scored) }
+
+// The last count in a run's words is the number of gold lines. With no count, there are none.
+pub proof fn words_count_the_gold_lines(game: Game, run: Run) {
+  require game.allows(:run(run))
+
+  spec words = forecast(game, :run(run))
+  spec count = gold_lines(passes_to_trace(game, :run(run))).size
+  spec no_pass = "No pass can reach {run.child.label} here."
+  claim words.ends_with(" {shot_count(count)}.")
+    or (count == 0 and (words == no_pass or words.ends_with(" no shot. {no_pass}")))
 }
 
 // Whether the child with the ball could take a shot in this turn. It may rely on a run only if none

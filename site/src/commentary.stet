@@ -81,6 +81,15 @@ pub fn forecast(game: Game, intent: Intent) -> Text {
     result.ends_with(" {shot_count(real_shots(game.position.after(run)).size)}.")
   }
 
+  // An attacker whose run would give up the shot is told so first.
+  claim if game.phase == :running
+      and intent is :run(run)
+      and game.allows(:run(run))
+      and not real_shots(game.position).is_empty()
+      and scoring_kicks(game.position.after(run)).is_empty() {
+    result.starts_with("With {run.child.label} here, {game.position.holder.label} has no shot.")
+  }
+
   position = game.position
   match intent {
     :pick(child) => "{child.label} can run up to {longest_run} steps."
@@ -109,7 +118,7 @@ fn attacking_forecast(position: Position, run: Run) -> Text {
   "{run.child.label} can take a pass here, and would have {shot_count(count)}."
 }
 
-fn shot_count(count: Int) -> Text {
+pub fn shot_count(count: Int) -> Text {
   if count == 0 { "no shot" } else { count.with_noun("shot", "shots") }
 }
 

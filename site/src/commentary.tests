@@ -1,6 +1,7 @@
 // A forecast is checked by playing the move, in positions that are drawn at random.
 import random { Rng }
-import ./rules/field { Direction, Gluing }
+import ./chalk { passes_to_trace }
+import ./rules/field { Direction, Gluing, Square, height, width }
 import ./rules/game { Move }
 import ./rules/threats { open_shots }
 
@@ -14,19 +15,22 @@ fn played(game: Game, move: Move) -> Game {
 fn play_to_last_turn(gluing: Gluing, edit rng: Rng) -> Game {
   var game = Game(gluing)
   while game.kicks_left() > 1 or game.phase != :running {
-    moves: List<Move> = if game.phase is :kicking(_) {
-      choices(game.position)
-        .filter(pass => pass.ending is :received(_))
-        .map(pass => Move.kick(pass.direction))
-    } else {
-      team = game.team_to_move() else panic("the attackers lost the ball")
-      game.position.runs(team).map(run => Move.run(run))
-    }
-
+    moves = safe_moves(game)
     game = if moves.is_empty() { Game(gluing) } else { played(game, moves[rng.below(moves.size)]) }
   }
 
   game
+}
+
+fn safe_moves(game: Game) -> List<Move> {
+  if game.phase is :kicking(_) {
+    return choices(game.position)
+      .filter(pass => pass.ending is :received(_))
+      .map(pass => Move.kick(pass.direction))
+  }
+
+  team = game.team_to_move() else panic("the attackers lost the ball")
+  game.position.runs(team).map(run => Move.run(run))
 }
 
 test "the last turn's forecasts say what playing it does" (gluing: Gluing, seed: Int) {
@@ -75,5 +79,81 @@ test "the defenders are told of as many shots as are drawn" (position: Position,
     left = open_shots(played(game, :run(run)).position).size
     expect forecast(game, :run(run))
       == "With {run.child.label} here, {receiver.label} has {spelled(left)}."
+  }
+}
+
+// The Reds stand on one line, which has Fern or Jo at the back, so that decoys are common.
+fn lined_up(gluing: Gluing, edit rng: Rng) -> Position {
+  loop {
+    squares = List.filled_by(4, _ => Square { x: rng.below(width), y: rng.below(height) })
+    (back, direction) = (squares[0], Direction.all[rng.below(8)])
+    middle = gluing.along(back, direction, 1 + rng.below(2))
+    front = gluing.along(back, direction, 3 + rng.below(2))
+    (fern, jo) = if rng.below(2) == 0 { (back, middle) } else { (middle, back) }
+    everyone = [fern, front, jo, squares[1], squares[2], squares[3]]
+    position = Position.arranged(gluing, :fern, everyone) else continue
+    if not goals_now(position.held_by(:gus)).is_empty() { return position }
+  }
+}
+
+fn goals_now(position: Position) -> List<Direction> {
+  Direction.all.filter(direction => kick(position, direction).ending == :scored)
+}
+
+fn goals_after_any_run(position: Position) -> List<Direction> {
+  found = position.runs(:red).flat_map(run => goals_now(position.after(run)))
+  Direction.all.filter(direction => found.has(direction))
+}
+
+fn gold(game: Game, preview: Intent?) -> List<Direction> {
+  passes_to_trace(game, preview).filter(pass => pass.ending == :scored).map(pass => pass.direction)
+}
+
+// A slow model of the words and the gold lines for a run.
+fn model_preview(game: Game, run: Run) -> (Text, List<Direction>) {
+  (runner, after) = (run.child.label, game.position.after(run))
+  left = if game.phase == :defending { goals_after_any_run(after) } else { goals_now(after) }
+  about_holder = "With {runner} here, {after.holder.label} has {spelled(left.size)}."
+  if game.phase == :defending or game.kicks_left() == 1 or not left.is_empty() {
+    return (about_holder, left)
+  }
+
+  warning = if goals_after_any_run(game.position).is_empty() { "" } else { "{about_holder} " }
+  if not choices(after).any(pass => pass.ending == :received(run.child)) {
+    return ("{warning}No pass can reach {runner} here.", [])
+  }
+
+  next = goals_after_any_run(after.held_by(run.child))
+  ("{warning}{runner} can take a pass here, and would have {spelled(next.size)}.", next)
+}
+
+test "all through an attack, the words and gold lines match a model" (gluing: Gluing, seed: Int) {
+  var rng = random.new(seed)
+  var game = Game.starting_at(lined_up(gluing, edit rng))
+  while game.team_to_move() is some(team) {
+    position = game.position
+    open = if game.phase is :kicking(_) {
+      goals_now(position)
+    } else {
+      goals_after_any_run(position)
+    }
+
+    expect gold(game, none) == open
+
+    (said, holder) = (advice(game), position.holder.label)
+    expect match game.phase {
+      :defending => said.starts_with("{holder} has {spelled(open.size)}")
+      :running => said.starts_with("{holder} has a shot!") == (open.size > 0)
+      else => said.starts_with("{holder} can score.") == (open.size > 0)
+    }
+
+    for run in position.runs(team) {
+      if not game.allows(:run(run)) { continue }
+      expect (forecast(game, :run(run)), gold(game, :run(run))) == model_preview(game, run)
+    }
+
+    moves = safe_moves(game)
+    if moves.is_empty() { break }
+    game.play(moves[rng.below(moves.size)])
   }
 }
