@@ -33,9 +33,13 @@ A child *has a shot* if, with the ball, they could score with that kick after on
 teammate. Only those are gold or counted, for either team. A *decoy* is a line to the goal that has both
 teammates in its way, so it isn't a shot.
 
-With one kick left, pointing at an attacker's run counts the kicks that would then score for the child
-with the ball, and just those are gold. If there are none, any pass to the runner is drawn in white.
-Pointing at a kick that reaches a teammate, or comes back to the kicker, says that it ends the attack.
+Once an attacker's run is pointed at or made, the shots of the child with the ball are the kicks that
+would then score. Pointing counts those, and just they are gold. If there are none, any pass to the runner
+is drawn in white. With two or more kicks left, the words then tell of that pass and the runner's own
+shots, which are gold. If the run gives up a shot, they begin "With Gus here, Jo has no shot."
+
+With one kick left, pointing at a kick that reaches a teammate, or comes back to the kicker, says that it
+ends the attack.
 
 The brief left some things open, which were decided like this:
 
@@ -108,8 +112,15 @@ Those are only tested.
   at, and for the attackers until they point at a run or make one (game.stet, chalk.stet).
 - Proved: the defenders' advice, a defender's preview, and the shots that a runner "would have" all
   give that number (commentary.stet).
-- Only tested: the attackers' advice, how a number is put into words, and the lines for an attacker's
-  run while two or more kicks are left.
+- Proved: the shots that are chosen for an attacker's run are the kicks that would then score. If there
+  are none, they're the runner's, so long as a pass reaches them and there's a kick to spare (chalk.stet).
+- Only tested: the attackers' advice, and how a number is put into words.
+
+**The last count in a run's words is the number of solid gold lines. With no count, there are none.**
+- Proved: that holds of the lines that are chosen, for every allowed run by either team (chalk.stet).
+- Proved: if the child with the ball has a shot, and an attacker's run would leave no kick that scores,
+  the words begin by saying so (commentary.stet).
+- Only tested: the rest of the wording, and that it fits on a phone.
 
 **A preview never offers a shot that the attack has no kick left to take.**
 - Proved: in the attackers' last turn, each shot that's chosen for a solid gold line is one that the

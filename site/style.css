@@ -92,5 +92,8 @@ h1.compact { font-size: 1.1rem }
   .frame { --squares-across: 13; --squares-down: 9; position: sticky; top: 0; z-index: 1; height: min(88vw, 50dvh) }
   h1.compact { display: none }
   .panel { gap: 0.75rem; padding: 0.9rem; overflow: visible }
-  .caption { inset: auto 0.25rem 0.3rem }
+
+  /* Even three lines fit below the true field. */
+  .caption { inset: auto 0.25rem 0.2rem }
+  .caption p { padding: 0.25em 0.7em; border-radius: 0.8em; line-height: 1.15 }
 }

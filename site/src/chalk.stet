@@ -115,15 +115,38 @@ pub fn passes_to_trace(game: Game, preview: Intent?) -> List<Pass> {
 
 spec fn gold_lines(passes: [Pass]) -> [Pass] { passes.filter(pass => pass.ending == :scored) }
 
-// The last count in a run's words is the number of gold lines. With no count, there are none.
-pub proof fn words_count_the_gold_lines(game: Game, run: Run) {
-  require game.allows(:run(run))
+proof fn shots_are_gold(position: Position) {
+  claim gold_lines(scoring_kicks(position)) == scoring_kicks(position)
+  claim gold_lines(open_shots(position)) == open_shots(position)
 
-  spec words = forecast(game, :run(run))
+  filter_all(scoring_kicks(position), pass => pass.ending == :scored)
+  filter_all(open_shots(position), pass => pass.ending == :scored)
+}
+
+// The last count in a run's words is the number of gold lines. With no count, there are none.
+pub proof fn words_count_the_gold_lines(game: Game, run: Run, words: Str) {
+  require game.allows(:run(run)) and words == forecast(game, :run(run))
+
   spec count = gold_lines(passes_to_trace(game, :run(run))).size
   spec no_pass = "No pass can reach {run.child.label} here."
   claim words.ends_with(" {shot_count(count)}.")
     or (count == 0 and (words == no_pass or words.ends_with(" no shot. {no_pass}")))
+
+  spec after = game.position.after(run)
+  shots_are_gold(after)
+  if game.phase == :defending {
+    prove count == open_shots(after).size
+    prove words.ends_with(" {shot_count(count)}.")
+  } else if not scoring_kicks(after).is_empty() or game.kicks_left() == 1 {
+    prove count == scoring_kicks(after).size
+    prove words.ends_with(" {shot_count(count)}.")
+  } else if pass_to(after, run.child) is not none {
+    prove count == open_shots(after.held_by(run.child)).size
+    prove words.ends_with(" {shot_count(count)}.")
+  } else {
+    prove count == 0
+    prove words == no_pass or words.ends_with(" no shot. {no_pass}")
+  }
 }
 
 // Whether the child with the ball could take a shot in this turn. It may rely on a run only if none
@@ -145,6 +168,8 @@ spec fn needs_one_kick(game: Game, preview: Intent?, shot: Pass) -> Bool {
 fn prospects(game: Game, run: Run) -> List<Pass> {
   position = game.position.after(run)
   goals = scoring_kicks(position)
+  proof shots_are_gold(position)
+  proof shots_are_gold(position.held_by(run.child))
   if not goals.is_empty() { return goals }
   pass = pass_to(position, run.child) else return []
   if game.is_last_turn() { [pass] } else { [pass] + open_shots(position.held_by(run.child)) }

@@ -93,20 +93,28 @@ pub fn forecast(game: Game, intent: Intent) -> Text {
   position = game.position
   match intent {
     :pick(child) => "{child.label} can run up to {longest_run} steps."
-    :run(run) if game.is_last_turn() =>
-      holder_forecast(position, run, scoring_kicks(position.after(run)).size)
-    :run(run) if run.child.team == position.attackers() => attacking_forecast(position, run)
+    :run(run) if run.child.team == position.attackers() => attacking_forecast(game, run)
     :run(run) => holder_forecast(position, run, open_shots(position.after(run)).size)
     :kick(direction) => pass_forecast(kick(position, direction), game.is_last_turn())
     :mistake(mistake) => explanation(mistake)
   }
 }
 
+fn attacking_forecast(game: Game, run: Run) -> Text {
+  position = game.position
+  goals = scoring_kicks(position.after(run)).size
+  about_holder = holder_forecast(position, run, goals)
+  if goals > 0 or game.is_last_turn() { return about_holder }
+
+  about_runner = runner_forecast(position, run)
+  if open_shots(position).is_empty() { about_runner } else { "{about_holder} {about_runner}" }
+}
+
 fn holder_forecast(position: Position, run: Run, count: Int) -> Text {
   "With {run.child.label} here, {position.holder.label} has {shot_count(count)}."
 }
 
-fn attacking_forecast(position: Position, run: Run) -> Text {
+fn runner_forecast(position: Position, run: Run) -> Text {
   claim if pass_to(position.after(run), run.child) is not none {
     result.ends_with(" {shot_count(real_shots(position.after(run).held_by(run.child)).size)}.")
   }

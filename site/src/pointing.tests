@@ -1,6 +1,7 @@
 import json
 import test_tabs { BrowserTab, css, open_blank_tab, wait }
 import ./commentary { forecast }
+import ./rules/game { Move }
 import ./rules/history { History }
 import ./rules/position { Run }
 import ./steps {
@@ -46,6 +47,29 @@ test "on a phone, one tap shows a move and a second makes it" {
   expect stands_on(tab, "jo", 10, 3)
   tap_square(tab, 10, 3)
   expect heading(tab) == "Reds: kick the ball"
+}
+
+test "on a phone, both of a run's sentences show, and leave the true field clear" {
+  (across, down) = each((320, 568), (360, 640), (390, 800))
+  moves: List<Move> = [
+    :run(Run { child: :jo, dx: 1, dy: 2 }),
+    :kick(:left),
+    :run(Run { child: :ravi, dx: 2, dy: 2 }),
+  ]
+
+  tab = open_saved(json.encode(History { gluing: :plain, skill: none, moves }))
+  tab.resize(across, down)
+  tap_square(tab, 2, 5)
+  tap_square(tab, 1, 5)
+  expect caption(tab)
+    == "With Gus here, Jo has no shot. Gus can take a pass here, and would have 1 shot."
+      + " Tap again to do it."
+
+  (words, frame) = (tab.bounding_box(css(".caption p")), tab.bounding_box(css(".frame")))
+  bottom_seam = (pixels(tab, 0, 6).1 + pixels(tab, 0, 7).1) / 2.0
+  expect words.y >= bottom_seam and words.y + words.height <= frame.y + frame.height
+  expect words.x >= 0.0 and words.x + words.width <= F64(across)
+  expect not tab.overflows_horizontally(css(".caption p"))
 }
 
 test "the keys preview the last kick" {
