@@ -3,7 +3,7 @@ import random { Rng }
 import ./chalk { passes_to_trace }
 import ./rules/field { Direction, Gluing, Square, height, width }
 import ./rules/game { Move }
-import ./rules/threats { open_shots }
+import ./rules/threats { open_shots, shot_toward }
 
 fn played(game: Game, move: Move) -> Game {
   var next = copy game
@@ -82,7 +82,7 @@ test "the defenders are told of as many shots as are drawn" (position: Position,
   }
 }
 
-// The Reds stand on one line, which has Fern or Jo at the back, so that decoys are common.
+// The Reds stand on one line to the goal, so whoever is at the back, Fern or Jo, has a decoy.
 fn lined_up(gluing: Gluing, edit rng: Rng) -> Position {
   loop {
     squares = List.filled_by(4, _ => Square { x: rng.below(width), y: rng.below(height) })
@@ -92,7 +92,8 @@ fn lined_up(gluing: Gluing, edit rng: Rng) -> Position {
     (fern, jo) = if rng.below(2) == 0 { (back, middle) } else { (middle, back) }
     everyone = [fern, front, jo, squares[1], squares[2], squares[3]]
     position = Position.arranged(gluing, :fern, everyone) else continue
-    if not goals_now(position.held_by(:gus)).is_empty() { return position }
+    from_back = position.held_by(if fern == back { :fern } else { :jo })
+    if shot_toward(from_back, direction) is not none { return position }
   }
 }
 
