@@ -78,3 +78,14 @@ test "the last kick offers no shot that both teammates would have to step out of
   expect tab.count(css(".plane .shot")) == 0
   expect advice(tab) == "This is the last kick, and Jo has no shot as things stand."
 }
+
+test "in the last turn, every square that the runner can reach has the small dot" {
+  tab = start_with_friend("Doughnut")
+  take_spare_turns(tab, 2)
+  run_to(tab, "Jo", 10, 3)
+  choose(tab, "Kick left: to Jo")
+  choose(tab, "Stand firm")
+  tab.click("Gus")
+  expect tab.count(css(".landing")) == 33
+  expect tab.count(css(".landing.open")) == 0 and tab.count(css(".landing[r='0.09']")) == 33
+}
