@@ -1,5 +1,10 @@
+import json
+import random
 import test_tabs { css }
-import ./steps { advice, caption, choose, hover_square, run_to, start_with_friend }
+import ./rules/field { Gluing }
+import ./rules/helpers { played, safe_moves }
+import ./rules/history { History }
+import ./steps { advice, caption, choose, hover_square, open_saved, run_to, start_with_friend }
 
 with test_tabs
 
@@ -77,4 +82,51 @@ test "a defender sees which shots a placement would leave" {
   hover_square(tab, 0, 1)
   expect caption(tab) == "With Ravi here, Jo has 1 shot." and tab.count(css(".trail.shot")) == 1
   expect tab.count(css(".reach[x='10.04'][y='5.04']")) == 1
+}
+
+// Whether some kick after a run leaves the runner with the ball, and the attack still going.
+fn gets_the_ball(game: Game, run: Run) -> Bool {
+  Direction.all.any(direction => {
+    next = played(played(game, :run(run)), :kick(direction))
+    next.position.holder == run.child and next.phase != :attack_over
+  })
+}
+
+// The moves of an attack that uses all four kicks.
+fn long_attack(gluing: Gluing, seed: Int) -> History {
+  var rng = random.new(seed), history = History { gluing, skill: none }
+  while history.game().phase != :attack_over {
+    moves = safe_moves(history.game())
+    if moves.is_empty() {
+      history.moves.clear()
+    } else {
+      history.moves.push(moves[rng.below(moves.size)])
+    }
+  }
+
+  history
+}
+
+test "a dot is big just if a pass there would keep the attack going" (gluing: Gluing, seed: Int) {
+  attack = long_attack(gluing, seed)
+  for size in 1..attack.moves.size {
+    saved = History { ..attack, moves: attack.moves[..size] }
+    :run(Run { child, .. }) = attack.moves[size] else continue
+    game = saved.game()
+    tab = open_saved(json.encode(saved))
+    tab.click(child.label)
+    runs = game.position.runs(child.team).filter(run => run.child == child)
+    reached = Set.of(runs.map(run => game.position.landing(run)))
+    big = Set.of(
+      runs.filter(run => gets_the_ball(game, run)).map(run => game.position.landing(run))
+    )
+    expect tab.count(css(".landing")) == reached.size
+    expect tab.count(css(".landing.open")) == big.size
+    for square in big {
+      expect tab.count(css(".landing.open[transform='translate({square.x}.50 {square.y}.50)']"))
+        == 1
+    }
+
+    tab.close()
+  }
 }

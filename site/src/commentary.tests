@@ -2,14 +2,8 @@
 import random { Rng }
 import ./chalk { passes_to_trace }
 import ./rules/field { Direction, Gluing, Square, height, width }
-import ./rules/game { Move }
+import ./rules/helpers { played, safe_moves }
 import ./rules/threats { open_shots, shot_toward }
-
-fn played(game: Game, move: Move) -> Game {
-  var next = copy game
-  next.play(move)
-  next
-}
 
 // Both teams run at random, and the attackers keep the ball until they have one kick left.
 fn play_to_last_turn(gluing: Gluing, edit rng: Rng) -> Game {
@@ -20,17 +14,6 @@ fn play_to_last_turn(gluing: Gluing, edit rng: Rng) -> Game {
   }
 
   game
-}
-
-fn safe_moves(game: Game) -> List<Move> {
-  if game.phase is :kicking(_) {
-    return choices(game.position)
-      .filter(pass => pass.ending is :received(_))
-      .map(pass => Move.kick(pass.direction))
-  }
-
-  team = game.team_to_move() else panic("the attackers lost the ball")
-  game.position.runs(team).map(run => Move.run(run))
 }
 
 test "the last turn's forecasts say what playing it does" (gluing: Gluing, seed: Int) {

@@ -1,4 +1,6 @@
 import ./field { Gluing, Square }
+import ./game { Game, Move }
+import ./pass { choices }
 import ./position { Position }
 
 pub fn at(x: Int, y: Int) -> Square { Square { x, y } }
@@ -7,4 +9,22 @@ pub fn at(x: Int, y: Int) -> Square { Square { x, y } }
 pub fn arrange(gluing: Gluing, reds: [Square; 3], blues: [Square; 3]) -> Position {
   squares = [reds[0], reds[1], reds[2], blues[0], blues[1], blues[2]]
   Position.arranged(gluing, :fern, squares) else panic("the children can't stand there")
+}
+
+pub fn played(game: Game, move: Move) -> Game {
+  var next = copy game
+  next.play(move)
+  next
+}
+
+// The runs and kicks that keep the ball with the attackers.
+pub fn safe_moves(game: Game) -> List<Move> {
+  if game.phase is :kicking(_) {
+    return choices(game.position)
+      .filter(pass => pass.ending is :received(_))
+      .map(pass => Move.kick(pass.direction))
+  }
+
+  team = game.team_to_move() else panic("the attackers lost the ball")
+  game.position.runs(team).map(run => Move.run(run))
 }
