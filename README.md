@@ -38,8 +38,8 @@ would then score. Pointing counts those, and just they are gold. If there are no
 is drawn in white. With two or more kicks left, the words then tell of that pass and the runner's own
 shots, which are gold. If the run gives up a shot, they begin "With Gus here, Jo has no shot."
 
-With one kick left, pointing at a kick that reaches a teammate, or comes back to the kicker, says that it
-ends the attack.
+With one kick left, every square that a runner can reach has the small dot. Pointing at a kick that
+reaches a teammate, or comes back to the kicker, says that it ends the attack.
 
 The brief left some things open, which were decided like this:
 
@@ -126,7 +126,7 @@ Those are only tested.
 - Proved: in the attackers' last turn, each shot that's chosen for a solid gold line is one that the
   child with the ball can score in that turn. While a run is pointed at, they're exactly the kicks
   that would then score (chalk.stet).
-- Only tested: the words and the dotted lanes.
+- Only tested: the words for a kick, the dotted lanes, and which dots are big.
 
 **Every lane's end is marked somewhere on the fields that are drawn.**
 - Proved: the place for a lane's mark is its end, if that's on one of the nine fields, and otherwise

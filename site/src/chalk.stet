@@ -44,7 +44,7 @@ pub view RunMarks(game: Game, picked: Child?, preview: Intent?) {
   runner = picked else return
 
   for run in shortest_runs(position, runner) key (run.dx, run.dy) {
-    is_open = pass_to(position.after(run), runner) is not none
+    is_open = not game.is_last_turn() and pass_to(position.after(run), runner) is not none
     spot = middle_of(position.landing(run).point())
     <circle
       class="landing"
