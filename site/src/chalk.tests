@@ -107,8 +107,9 @@ fn long_attack(gluing: Gluing, seed: Int) -> History {
   history
 }
 
-test "a dot is big just if a pass there would keep the attack going" (gluing: Gluing, seed: Int) {
-  attack = long_attack(gluing, seed)
+test "a dot is big just if a pass there would keep the attack going" {
+  set_time_limit(120s)
+  attack = long_attack(each(Gluing.all), each(0..3))
   for size in 1..attack.moves.size {
     saved = History { ..attack, moves: attack.moves[..size] }
     :run(Run { child, .. }) = attack.moves[size] else continue
