@@ -1,8 +1,7 @@
 import json
-import random
 import test_tabs { css }
 import ./rules/field { Gluing }
-import ./rules/helpers { played, safe_moves }
+import ./rules/helpers { long_attack, played }
 import ./rules/history { History }
 import ./steps { advice, caption, choose, hover_square, open_saved, run_to, start_with_friend }
 
@@ -90,21 +89,6 @@ fn gets_the_ball(game: Game, run: Run) -> Bool {
     next = played(played(game, :run(run)), :kick(direction))
     next.position.holder == run.child and next.phase != :attack_over
   })
-}
-
-// The moves of an attack that uses all four kicks.
-fn long_attack(gluing: Gluing, seed: Int) -> History {
-  var rng = random.new(seed), history = History { gluing, skill: none }
-  while history.game().phase != :attack_over {
-    moves = safe_moves(history.game())
-    if moves.is_empty() {
-      history.moves.clear()
-    } else {
-      history.moves.push(moves[rng.below(moves.size)])
-    }
-  }
-
-  history
 }
 
 test "a dot is big just if a pass there would keep the attack going" {

@@ -1,5 +1,7 @@
+import random
 import ./field { Gluing, Square }
 import ./game { Game, Move }
+import ./history { History }
 import ./pass { choices }
 import ./position { Position }
 
@@ -27,4 +29,19 @@ pub fn safe_moves(game: Game) -> List<Move> {
 
   team = game.team_to_move() else panic("the attackers lost the ball")
   game.position.runs(team).map(run => Move.run(run))
+}
+
+// The moves of an attack that uses all four kicks.
+pub fn long_attack(gluing: Gluing, seed: Int) -> History {
+  var rng = random.new(seed), history = History { gluing, skill: none }
+  while history.game().phase != :attack_over {
+    moves = safe_moves(history.game())
+    if moves.is_empty() {
+      history.moves.clear()
+    } else {
+      history.moves.push(moves[rng.below(moves.size)])
+    }
+  }
+
+  history
 }
