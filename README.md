@@ -132,6 +132,7 @@ Those are only tested.
 - Proved: the place for a lane's mark is its end, if that's on one of the nine fields, and otherwise
   the true square where the ball stops (drawing/trails.stet).
 - Only tested: that the right mark is drawn there. One on a copy may need "See all copies" to be seen.
+- Only tested: that no child hides a cross. On a child's square, it's on a dark disc by their foot.
 
 All else that's drawn or said is only tested. Some things are checked as the page runs, and would
 panic if they failed, such as that a line-up puts everyone where they may stand, that a run that's

@@ -64,7 +64,9 @@ pub view PassMarks(game: Game, preview: Intent?) {
   position = previewed(game, preview)
 
   if game.phase != :defending {
-    for pass in choices(position) key pass.direction { <Lane pass={pass}/> }
+    for pass in choices(position) key pass.direction {
+      <Lane pass={pass} standing={game.position}/>
+    }
   }
 
   for i, pass in passes_to_trace(game, preview) key i { <Trail pass={pass}/> }

@@ -1,6 +1,7 @@
 // The line that a pass leaves, either straight out over the copies or folded onto the true field.
-import ../rules/field { Point, height, width }
+import ../rules/field { Gluing, Point, Tile, height, width }
 import ../rules/pass { Pass }
+import ../rules/position { Position }
 import ./copies { drawn_tiles }
 import ./plane { Spot, fold_from, fold_spot, middle_of }
 
@@ -77,11 +78,12 @@ spec fn is_in_picture(point: Point) -> Bool {
   -width <= point.x < 2 * width and -height <= point.y < 2 * height
 }
 
-// One of the ways that the ball could go.
-pub view Lane(pass: Pass) {
+// One of the ways that the ball could go. `standing` is where the children are drawn, which leaves
+// out a run that's only pointed at.
+pub view Lane(pass: Pass, standing: Position) {
   <g class="lane {tone(pass)}">
     <path d={straight_path(pass, F64(pass.length))}/>
-    <EndMark pass={pass} spot={middle_of(marked_end(pass))}/>
+    <EndMark pass={pass} point={marked_end(pass)} standing={standing}/>
   </g>
 }
 
@@ -94,17 +96,35 @@ pub view Trail(pass: Pass, fraction: F64 = 1.0) {
     <path class="folded" d={folded_path(pass, steps)}/>
     <path d={arrowheads(pass, steps)}/>
     if fraction >= 1.0 {
-      <EndMark pass={pass} spot={middle_of(pass.last_square().point())}/>
+      <EndMark pass={pass} point={pass.last_square().point()} standing={pass.position}/>
     }
   </g>
 }
 
-view EndMark(pass: Pass, spot: Spot) {
-  <g class="end-mark" transform={spot.translation()}>
+view EndMark(pass: Pass, point: Point, standing: Position) {
+  square = pass.last_square()
+  has_child = standing.child_on(square) is not none or pass.position.child_on(square) is not none
+
+  <g class="end-mark" transform={middle_of(point).translation()}>
     match pass.ending {
       :scored => <circle r="0.2"/>
       :received(_) => <circle r="0.52"/>
+      :intercepted(_) | :ran_out if has_child => {
+        <g class="badge" transform={free_corner(pass.position.gluing, point.tile()).translation()}>
+          <circle r="0.23"/>
+          <path d="M-0.11 -0.11l0.22 0.22m0 -0.22l-0.22 0.22"/>
+        </g>
+      }
       :intercepted(_) | :hit_coat | :ran_out => <path d="M-0.15 -0.15l0.3 0.3m0 -0.3l-0.3 0.3"/>
     }
   </g>
+}
+
+// A child hides the middle of their square, and has any ball by one foot. This is by the other,
+// however their copy is flipped.
+fn free_corner(gluing: Gluing, tile: Tile) -> Spot {
+  Spot {
+    x: if gluing.flips_x(tile) { 0.37 } else { -0.37 },
+    y: if gluing.flips_y(tile) { -0.37 } else { 0.37 },
+  }
 }
