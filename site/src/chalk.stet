@@ -121,7 +121,6 @@ proof fn shots_are_gold(position: Position) {
   claim gold_lines(scoring_kicks(position)) == scoring_kicks(position)
   claim gold_lines(open_shots(position)) == open_shots(position)
 
-  filter_all(scoring_kicks(position), pass => pass.ending == :scored)
   filter_all(open_shots(position), pass => pass.ending == :scored)
 }
 

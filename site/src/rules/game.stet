@@ -115,7 +115,6 @@ pub proof fn offers_every_shot(game: Game, run: Run, direction: Direction) {
 
   threats.no_shot_is_missed(game.position, run, direction)
   prove open_shots(game.position).has(Pass { ..shot, position: game.position })
-  prove game.position.runs(game.position.attackers()).has(run)
 }
 
 pub fn Game.team_to_move(self) -> Team? {
