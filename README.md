@@ -36,7 +36,8 @@ teammates in its way, so it isn't a shot.
 Once an attacker's run is pointed at or made, the shots of the child with the ball are the kicks that
 would then score. Pointing counts those, and just they are gold. If there are none, any pass to the runner
 is drawn in white. With two or more kicks left, the words then tell of that pass and the runner's own
-shots, which are gold. If the run gives up a shot, they begin "With Gus here, Jo has no shot."
+shots, which are gold. If the child with the ball had a shot before the run, a warning comes first:
+"With Gus here, Jo has no shot."
 
 With one kick left, every square that a runner can reach has the small dot. Pointing at a kick that
 reaches a teammate, or comes back to the kicker, says that it ends the attack.
@@ -81,7 +82,7 @@ Those are only tested.
 - Proved: its list of shots has every kick that could score in the next turn, whichever attacker runs
   first and however many seams the ball crosses (threats.stet). The list can also have decoys.
 - Proved: if any placement would keep the next turn from scoring, the one that it chooses does. No
-  placement that's as safe leaves fewer shots (defense.stet).
+  placement that's as safe leaves a shorter list, decoys included (defense.stet).
 - Proved: it chooses that placement at every skill (opponent.stet), and plays no move but the one that
   it chose (session.stet). That last proof relies on Stet's experimental model of a page.
 - Proved: until the match is won, the move that it chooses is allowed. If some run and kick would
@@ -106,8 +107,8 @@ Those are only tested.
 - Only tested: drawing those lines, and the same passes on the true field.
 
 **The shots that are shown and counted are just those that can be taken.**
-- Proved: a kick has a line just if some allowed run by a teammate would let it score, and then it has
-  one. It goes that kick's way, and ends in the goal just where the ball would stop (threats.stet).
+- Proved: a kick is a shot just if some allowed run by a teammate would let it score. Each has one line,
+  which goes that kick's way, and ends in the goal just where the ball would stop (threats.stet).
 - Proved: those lines are the ones that are chosen for the defenders, with or without a run pointed
   at, and for the attackers until they point at a run or make one (game.stet, chalk.stet).
 - Proved: the defenders' advice, a defender's preview, and the shots that a runner "would have" all

@@ -93,7 +93,7 @@ h1.compact { font-size: 1.1rem }
   h1.compact { display: none }
   .panel { gap: 0.75rem; padding: 0.9rem; overflow: visible }
 
-  /* Even three lines fit below the true field. */
+  /* This is tight so that three lines fit below the true field on a small phone. */
   .caption { inset: auto 0.25rem 0.2rem }
   .caption p { padding: 0.25em 0.7em; border-radius: 0.8em; line-height: 1.15 }
 }

@@ -133,6 +133,7 @@ pub proof fn words_count_the_gold_lines(game: Game, run: Run, words: Str) {
   claim words.ends_with(" {shot_count(count)}.")
     or (count == 0 and (words == no_pass or words.ends_with(" no shot. {no_pass}")))
 
+  // Each kind of preview has its own sentence, and its own lines.
   spec after = game.position.after(run)
   shots_are_gold(after)
   if game.phase == :defending {
