@@ -20,8 +20,8 @@ in Chromium.
 3. **The defenders may then place one child,** by the same kind of run. They intercept any ball on
    their own square or the four beside it.
 
-An attack has four kicks. When it ends, everyone lines up again, and the other team attacks the same
-goal. The first to three goals wins.
+An attack has four kicks. When it ends, everyone lines up again to attack the same goal. In a "First to
+3", the teams attack by turns, and the first to three goals wins. The other kind of match is a cup.
 
 Click a child, then a square, and then a teammate, a gold line or the goal. Any copy of those will do.
 A click anywhere else kicks toward that place, as does one on the eight squares round the ball.
@@ -49,6 +49,33 @@ The brief left some things open, which were decided like this:
 - A safe pass can nearly always be found, so without a limit on kicks the ball would never be lost.
 - The page's skill changes only how it attacks.
 - If the page can't close every line to the goal, it would rather leave a decoy.
+
+## The cup
+
+A cup has four rounds. In each, both teams attack once from the same line-up, with their places swapped.
+The Reds go first in rounds 1 and 3, and the Blues in 2 and 4.
+
+A cup's number, from 1 to 9999, and its gluing decide its four line-ups, which all differ. Two defenders
+stand by the goal, and the other four children may be anywhere, so long as the line-up is *fair*:
+
+- the child with the ball has no shot;
+- some first run and kick gives the receiver a shot;
+- whatever the first run and kick, the defenders can still keep the second kick from scoring.
+
+Most goals wins. If goals are level, the team whose goals took fewer kicks in all wins, and if kicks are
+level too it's a draw. A goal takes every kick of its attack, and an attack that fails counts for nothing.
+The cup ends after the first attack that makes the winner certain: the other team would lose even if it
+scored with the second kick of every attack that it has left, and the leader never scored again.
+
+The card shows each goal's kicks, a cross for each failed attack, and each team's total of kicks. On a
+phone, upright or sideways, it shows together with the field and the move's buttons.
+
+The ticket left some things open, which were decided like this:
+
+- An attack that has begun is played to its end, even if it has used too many kicks to change the result.
+- An attack's cell stays marked as the current one until "Play on".
+- A cup is under way from its kick-off, so a reload before the first move doesn't lose its number.
+- A cup's four line-ups each have the ball on a different square.
 
 ## The rules that it keeps
 
