@@ -110,7 +110,7 @@ fn danger(position: Position) -> (Bool, Int, Int) {
 }
 
 pub fn can_score(position: Position) -> Bool {
-  claim if result { not is_safe(position) }
+  claim result == not is_safe(position)
 
   shots(position).any(direction => can_be_taken(position, direction))
 }
