@@ -3,7 +3,7 @@ import ./defense { can_score, is_defender_run, is_safe }
 import ./field { Direction }
 import ./pass { choices, kick }
 import ./position { Position, Run }
-import ./threats { shot_toward, shots }
+import ./threats { shot_toward }
 
 // There's no shot yet, some first turn makes one, and no first turn makes a goal certain.
 pub spec fn is_fair(start: Position) -> Bool {
@@ -37,8 +37,8 @@ pub fn is_a_contest(start: Position) -> Bool {
   claim result == is_fair(start)
 
   if can_score(start) { return false }
-  chances = first_passes(start).filter(next => can_score(next))
-  not chances.is_empty() and chances.all(chance => can_be_closed(chance))
+  received = first_passes(start)
+  received.any(next => can_score(next)) and all_have_saves(received)
 }
 
 // Every way that things can stand once a first pass has been received.
@@ -65,21 +65,31 @@ fn first_passes(start: Position) -> List<Position> {
   found
 }
 
-// Whether some defender's run keeps the next kick from scoring.
-fn can_be_closed(position: Position) -> Bool {
-  claim result == any run: Run {
+fn all_have_saves(positions: [Position]) -> Bool {
+  claim result == every position in positions { has_a_save(position) }
+
+  // The positions are much alike, so a run that saved one of them is tried first on the next.
+  var saves = List<Run>()
+  for position in positions {
+    if saves.any(run => cuts_every_line(position, run)) or not can_score(position) { continue }
+    runs = position.runs(position.defenders())
+    if runs.first_where(run => cuts_every_line(position, run)) is some(save) {
+      saves.insert(0, save)
+    } else if runs.all(run => can_score(position.after(run))) {
+      return false
+    }
+  }
+
+  true
+}
+
+// This is quicker to tell than whether a run is a save, but misses one that leaves a decoy.
+fn cuts_every_line(position: Position, run: Run) -> Bool {
+  claim if result {
     is_defender_run(position, run) and is_safe(position.after(run))
   }
 
-  runs = position.runs(position.defenders())
-  lines = shots(position)
-
-  // A save nearly always cuts every line to the goal, which is far quicker to tell than whether
-  // it's safe. So the runs that do are tried first.
-  runs.any(run => cuts_all(position.after(run), lines) and not can_score(position.after(run)))
-    or runs.any(run => not can_score(position.after(run)))
-}
-
-fn cuts_all(position: Position, lines: [Direction]) -> Bool {
-  lines.all(direction => shot_toward(position, direction) is none)
+  if run.child.team != position.defenders() or not position.allows(run) { return false }
+  after = position.after(run)
+  Direction.all.all(direction => shot_toward(after, direction) is none)
 }

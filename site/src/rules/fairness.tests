@@ -1,33 +1,6 @@
 import ./field { Gluing }
-import ./helpers { arrange, at }
+import ./helpers { Verdict, arrange, at, verdict_by_playing }
 import ./line_up
-
-// A slow model of the three conditions, which just plays every run and kick.
-pub type Verdict = has_shot | has_no_chance | can_be_forced | fair
-
-pub fn verdict_by_playing(start: Position) -> Verdict {
-  if scores_next(start) { return :has_shot }
-  var verdict = Verdict.has_no_chance
-  for run in start.runs(start.attackers()) {
-    for direction in Direction.all {
-      :received(receiver) = kick(start.after(run), direction).ending else continue
-      next = start.after(run).held_by(receiver)
-      if not scores_next(next) { continue }
-      if next.runs(next.defenders()).all(answer => scores_next(next.after(answer))) {
-        return :can_be_forced
-      }
-
-      verdict = :fair
-    }
-  }
-
-  verdict
-}
-
-fn scores_next(position: Position) -> Bool {
-  position.runs(position.attackers())
-    .any(run => choices(position.after(run)).any(pass => pass.ending == :scored))
-}
 
 test "the first line-up of a First to 3 is fair on the Cross-cap, but not on the Doughnut" {
   (gluing, verdict) =

@@ -42,6 +42,8 @@ pub Direction is Json
 
 pub fn Square.point(self) -> Point { Point { x: @x, y: @y } }
 
+fn Square.is_on_edge(self) -> Bool { @x == 0 or @x == width - 1 or @y == 0 or @y == height - 1 }
+
 pub fn Point.toward(self, direction: Direction, steps: Int) -> Point {
   Point { x: @x + direction.dx * steps, y: @y + direction.dy * steps }
 }
@@ -88,6 +90,9 @@ pub fn Gluing.along(self, from: Square, direction: Direction, steps: Int) -> Squ
 // Whether two squares share an edge. That edge may be part of a seam.
 pub fn Gluing.are_beside(self, a: Square, b: Square) -> Bool {
   claim result == seams.touch(self, a, b)
+
+  // This is asked for every step of every kick, and seldom needs the seams.
+  if not (a.is_on_edge() and b.is_on_edge()) { return (a.x - b.x).abs() + (a.y - b.y).abs() == 1 }
 
   @along(a, :up, 1) == b
     or @along(a, :down, 1) == b

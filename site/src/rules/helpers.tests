@@ -1,8 +1,8 @@
 import random
-import ./field { Gluing, Square }
+import ./field { Direction, Gluing, Square }
 import ./game { Game, Move }
 import ./history { History }
-import ./pass { choices }
+import ./pass { choices, kick }
 import ./position { Position }
 
 pub fn at(x: Int, y: Int) -> Square { Square { x, y } }
@@ -44,4 +44,33 @@ pub fn long_attack(gluing: Gluing, seed: Int) -> History {
   }
 
   history
+}
+
+// A slow model of a cup's three conditions, which just plays every run and kick.
+pub type Verdict = has_shot | has_no_chance | can_be_forced | fair
+
+pub fn verdict_by_playing(start: Position) -> Verdict { verdict_of(start, scores_by_playing) }
+
+pub fn verdict_of(start: Position, scores_next: fn(Position) -> Bool) -> Verdict {
+  if scores_next(start) { return :has_shot }
+  var verdict = Verdict.has_no_chance
+  for run in start.runs(start.attackers()) {
+    for direction in Direction.all {
+      :received(receiver) = kick(start.after(run), direction).ending else continue
+      next = start.after(run).held_by(receiver)
+      if not scores_next(next) { continue }
+      if next.runs(next.defenders()).all(answer => scores_next(next.after(answer))) {
+        return :can_be_forced
+      }
+
+      verdict = :fair
+    }
+  }
+
+  verdict
+}
+
+fn scores_by_playing(position: Position) -> Bool {
+  position.runs(position.attackers())
+    .any(run => choices(position.after(run)).any(pass => pass.ending == :scored))
 }
