@@ -4,6 +4,7 @@ import ./game { Game, Move }
 import ./history { History }
 import ./pass { choices, kick }
 import ./position { Position }
+import ./teams { Team }
 
 pub fn at(x: Int, y: Int) -> Square { Square { x, y } }
 
@@ -74,3 +75,5 @@ fn scores_by_playing(position: Position) -> Bool {
   position.runs(position.attackers())
     .any(run => choices(position.after(run)).any(pass => pass.ending == :scored))
 }
+
+pub const attackers_in_a_cup: List<Team> = [:red, :blue, :blue, :red, :red, :blue, :blue, :red]
