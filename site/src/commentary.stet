@@ -1,14 +1,13 @@
 // What the page says about the match.
 import ./intent { Intent, Mistake }
+import ./rules/card { Result }
 import ./rules/game { Game, Goal }
 import ./rules/pass { Pass, choices, kick, pass_to, scoring_kicks }
 import ./rules/position { Position, Run, longest_run }
 import ./rules/threats { open_shots, real_shots }
 
 pub fn headline(game: Game) -> Text {
-  if game.winner() is some(team) {
-    return "{team.label} win {game.score(team)}–{game.score(team.other())}!"
-  }
+  if game.result() is some(result) { return final_score(game, result) }
 
   match game.phase {
     :running => "{game.position.attackers().label}: move a child"
@@ -18,8 +17,14 @@ pub fn headline(game: Game) -> Text {
   }
 }
 
+fn final_score(game: Game, result: Result) -> Text {
+  :won(team) = result else return "A {game.score(:red)}–{game.score(:blue)} draw"
+  (goals, conceded) = (game.score(team), game.score(team.other()))
+  "{team.label} win {goals}–{conceded}{if goals == conceded { ", on kicks" } else { "" }}!"
+}
+
 pub fn time_left(game: Game) -> Text {
-  if game.winner() is not none { return "Full time" }
+  if game.is_over() { return "Full time" }
   if game.phase == :attack_over { return "Attack over" }
   "{game.kicks_left().with_noun("kick", "kicks")} left"
 }
@@ -55,8 +60,8 @@ pub fn advice(game: Game) -> Text {
     :defending if open > 0 =>
       "{holder} has {open.with_noun("shot", "shots")}. Get a defender on or beside each gold line."
     :defending => "{holder} has no shot yet. Get ready for the next pass, or stand firm."
-    :attack_over if game.winner() is not none => "Fetch your coats, or try another gluing."
-    :attack_over => "It's the {game.position.defenders().label}' turn to attack."
+    :attack_over if game.is_over() => "Fetch your coats, or try another gluing."
+    :attack_over => "It's the {game.next_attackers().label}' turn to attack."
   }
 }
 

@@ -2,7 +2,7 @@
 import random { Rng }
 import ./chalk { passes_to_trace }
 import ./rules/field { Direction, Gluing, Square, height, width }
-import ./rules/helpers { played, safe_moves }
+import ./rules/helpers { cup_after, played, safe_moves, miss }
 import ./rules/threats { open_shots, shot_toward }
 
 // Both teams run at random, and the attackers keep the ball until they have one kick left.
@@ -140,4 +140,29 @@ test "all through an attack, the words and gold lines match a model" (gluing: Gl
     if moves.is_empty() { break }
     game.play(moves[rng.below(moves.size)])
   }
+}
+
+test "a cup ends with the first attack that makes its result certain, and the heading gives it" {
+  set_time_limit(120s)
+  cases: List<(List<Int>, Str)> = [
+    ([miss, miss, miss, miss, miss, miss, miss, miss], "A 0–0 draw"),
+    ([2, miss, miss, 3, 2], "Reds win 3–0!"),
+    ([3, 3, 3, 3, 3, 3, 3, 2], "Reds win 4–4, on kicks!"),
+    ([3, 3, 3, 3, 3, 3, 3, 3], "A 4–4 draw"),
+    ([3, 3, 3, 3, 3, 3, 3, 4], "Blues win 4–4, on kicks!"),
+    ([3, 3, 3, 3, 3, 3, 3, miss], "Blues win 4–3!"),
+    ([4, 2, 3, miss, miss], "Blues win 2–1!"),
+    ([3, 2, 3, miss, miss, miss, miss, 2], "A 2–2 draw"),
+    ([3, 3, 4, 2, miss, miss, miss], "Reds win 2–2, on kicks!"),
+  ]
+  (i, gluing) = (each(0..cases.size), each(Gluing.all))
+  (attacks, heading) = cases[i]
+  var game = Game(gluing, cup: i + 1)
+  for move in cup_after(gluing, i + 1, attacks).moves {
+    expect game.allows(move) and time_left(game) != "Full time"
+    game.play(move)
+  }
+
+  expect headline(game) == heading and time_left(game) == "Full time"
+  expect not game.allows(:play_on)
 }

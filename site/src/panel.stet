@@ -69,7 +69,7 @@ view Controls() {
       </button>
     }
     :attack_over => {
-      if session.game.winner() is none {
+      if not session.game.is_over() {
         <button class="primary" autofocus on.click={session.play(:play_on)}>"Play on"</button>
       } else {
         <button class="primary" autofocus on.click={session.set_up()}>"Play again"</button>

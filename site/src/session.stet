@@ -32,7 +32,7 @@ live awaits_move = not @is_paused and @under_way is none and @game.team_to_move(
 pub live is_pages_turn = @skill is not none and @game.team_to_move() == :blue
 pub live awaits_person = @awaits_move and not @is_pages_turn
 
-pub live can_resume = not @history.moves.is_empty() and @game.winner() is none
+pub live can_resume = not @history.moves.is_empty() and not @game.is_over()
 
 pub fn set_up() { @is_setting_up = true }
 pub fn resume() { @is_setting_up = false }

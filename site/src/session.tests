@@ -108,7 +108,7 @@ test "a saved move that breaks a rule is skipped" {
 // The Reds play as the page would, and the Blues always kick the ball straight up.
 fn one_sided_match() -> History {
   var so_far = History { gluing: :twisted_both, skill: none }
-  while so_far.game().winner() is none {
+  while not so_far.game().is_over() {
     now = so_far.game()
     is_blue_kick = now.team_to_move() == :blue and now.phase is :kicking(_)
     so_far.moves.push(

@@ -1,4 +1,4 @@
-// A cup's rounds: who attacks when, and from which line-up.
+// The line-ups that a cup's number draws for its rounds.
 import random { Rng }
 import ./fairness { is_a_contest, is_fair }
 import ./field { Gluing, Square, height, width }
@@ -11,13 +11,8 @@ pub const highest_cup_number = 9999
 
 pub type CupNumber = Int where 1 <= it <= highest_cup_number
 
-// Rounds and attacks are numbered from 0.
+// Rounds are numbered from 0.
 pub type Round = Int where 0 <= it < rounds_per_cup
-
-pub fn attack_number(round: Round, team: Team) -> Int {
-  goes_first = (team == :red) == (round % 2 == 0)
-  2 * round + (if goes_first { 0 } else { 1 })
-}
 
 // How a team's attack starts.
 pub fn start_of(gluing: Gluing, number: CupNumber, round: Round, attackers: Team) -> Position {

@@ -2,11 +2,6 @@ import ./defense { can_score }
 import ./helpers { arrange, at, verdict_by_playing, verdict_of }
 import ./teams { Child }
 
-test "the Reds go first in rounds 1 and 3, and the Blues in 2 and 4" {
-  expect [0, 1, 2, 3].map(round => attack_number(round, :red)) == [0, 3, 4, 7]
-  expect [0, 1, 2, 3].map(round => attack_number(round, :blue)) == [1, 2, 5, 6]
-}
-
 test "cups 1 to 100 have fair line-ups, which vary widely" {
   set_time_limit(5m)
   gluing = each(Gluing.all)

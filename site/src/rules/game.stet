@@ -1,5 +1,8 @@
 // A match: whose turn it is, what they may do, and the score.
 import json { Json }
+import ./card { Card, Result }
+import ./cup { CupNumber, Round, rounds_per_cup, start_of }
+import ./defense { is_safe }
 import ./field { Direction, Gluing }
 import ./line_up
 import ./pass { Pass, are_linked, is_picked_up, kick, scoring_kicks }
@@ -33,12 +36,15 @@ pub type Game {
   pub readonly attack: Int = 0,
   pub readonly passes: List<Pass> = [],  // These are the passes of the current attack.
   pub readonly goals: List<Goal> = [],
+  pub readonly cup: CupNumber? = none,  // This is none in a First to 3.
+  pub readonly card: Card = Card(),     // Only a cup fills this in.
 }
   claim @passes.size <= kicks_per_attack
   claim @passes.size < kicks_per_attack or @phase == :attack_over
 
-  // The teams attack by turns, and the Reds go first.
-  claim @attack >= 0 and (@position.holder.team == :red) == (@attack % 2 == 0)
+  // In a First to 3, the teams attack by turns, and the Reds go first.
+  claim @attack >= 0
+  claim if @cup is none { (@position.holder.team == :red) == (@attack % 2 == 0) }
   claim if @phase is :kicking(before_run) {
     before_run.gluing == @position.gluing
       and before_run.holder == @position.holder
@@ -49,22 +55,62 @@ pub type Game {
   claim are_linked(@passes)
   claim if @phase != :attack_over and @passes.last() is some(pass) { is_picked_up(pass, @position) }
 
-  // Play stops as soon as a team has its third goal.
+  // A First to 3 stops as soon as a team has its third goal.
   claim every team: Team {
-    goals_for(@goals, team) < goals_to_win or @phase == :attack_over
+    if @cup is none {
+      goals_for(@goals, team) < goals_to_win or @phase == :attack_over
+    }
   }
-  claim every team: Team { goals_for(@goals, team) <= goals_to_win }
-  claim goals_for(@goals, :red) < goals_to_win or goals_for(@goals, :blue) < goals_to_win
+  claim every team: Team {
+    if @cup is none { goals_for(@goals, team) <= goals_to_win }
+  }
+  claim if @cup is none {
+    goals_for(@goals, :red) < goals_to_win or goals_for(@goals, :blue) < goals_to_win
+  }
+
+  // A cup has eight attacks at most: Reds, Blues, Blues, Reds, and the same again.
+  claim if @cup is not none {
+    @attack < 2 * rounds_per_cup and (@position.holder.team == :red) == (@attack % 4 is 0 | 3)
+  }
+
+  // Its card has a mark for each attack that has ended, and agrees with the score.
+  claim every team: Team {
+    if @cup is not none {
+      has_attacked = if team == @position.holder.team {
+        @phase == :attack_over
+      } else {
+        @attack % 2 == 1
+      }
+
+      @card.row(team).size == @attack / 2 + (if has_attacked { 1 } else { 0 })
+        and @card.goals(team) == goals_for(@goals, team)
+    }
+  }
+
+  // It stops as soon as the card has a result.
+  claim if @cup is not none { @card.result() is none or @phase == :attack_over }
+
+  // An attack's first kick can't score, as the card takes for granted.
+  claim if @cup is not none and @passes.is_empty() {
+    match @phase {
+      :running => is_safe(@position)
+      :kicking(before_run) => is_safe(before_run)
+        and every direction: Direction { kick(@position, direction).ending != :scored }
+      else => false
+    }
+  }
 
 spec fn goals_for(goals: [Goal], team: Team) -> Int {
   goals.count(goal => goal.shot.position.holder.team == team)
 }
 
-pub fn Game.new(gluing: Gluing) -> Game {
+pub fn Game.new(gluing: Gluing, cup: CupNumber? = none) -> Game {
   claim result.position.gluing == gluing and result.phase == :running and result.attack == 0
   claim result.passes.is_empty() and result.goals.is_empty()
+  claim result.cup == cup and is_lined_up(result)
 
-  Game.starting_at(line_up.for_attack(gluing, 0))
+  number = cup else return Game.starting_at(line_up.for_attack(gluing, 0))
+  Game { position: start_of(gluing, number, 0, :red), cup }
 }
 
 pub fn Game.starting_at(position: Position) -> Game {
@@ -79,12 +125,30 @@ pub fn Game.score(self, team: Team) -> Int {
   @goals.count(goal => goal.scorer().team == team)
 }
 
-pub fn Game.winner(self) -> Team? {
+// Returns none until the match is over.
+pub fn Game.result(self) -> Result? {
+  claim if @cup is not none { result == @card.result() } else { result != :drawn }
   claim every team: Team {
-    (result == team) == (goals_for(@goals, team) == goals_to_win)
+    if @cup is none {
+      (result == :won(team)) == (goals_for(@goals, team) == goals_to_win)
+    }
   }
 
-  Team.all.first_where(team => @score(team) >= goals_to_win)
+  if @cup is not none { return @card.result() }
+  :won(try Team.all.first_where(team => @score(team) >= goals_to_win))
+}
+
+pub fn Game.is_over(self) -> Bool { @result() is not none }
+
+pub fn Game.round(self) -> Round {
+  require @cup is not none
+
+  @attack / 2
+}
+
+// In a cup, whoever ends one round starts the next.
+pub fn Game.next_attackers(self) -> Team {
+  if @cup is not none and @attack % 2 == 1 { @position.attackers() } else { @position.defenders() }
 }
 
 pub fn Game.kicks_left(self) -> Int { kicks_per_attack - @passes.size }
@@ -136,6 +200,7 @@ pub fn Game.allows(self, move: Move) -> Bool {
     :kicking(_) => move is :kick(_) | :take_back
     :defending => move == :stand_firm
       or (move is :run(run) and run.child.team != with_ball and @position.allows(run))
+    :attack_over if @cup is not none => move == :play_on and @card.result() is none
     :attack_over => move == :play_on and every team: Team { goals_for(@goals, team) < goals_to_win }
   }
 
@@ -146,7 +211,7 @@ pub fn Game.allows(self, move: Move) -> Bool {
     }
     :take_back | :kick(_) => @phase is :kicking(_)
     :stand_firm => @phase == :defending
-    :play_on => @phase == :attack_over and @winner() is none
+    :play_on => @phase == :attack_over and not @is_over()
   }
 }
 
@@ -167,7 +232,7 @@ pub fn Game.play(edit self, move: Move) {
         + (if scores and team == old @position.holder.team { 1 } else { 0 })
   }
 
-  claim @position.gluing == old @position.gluing
+  claim @position.gluing == old @position.gluing and @cup == old @cup
   claim if old @allows(move) { leads_to(old self, move, self) }
 
   if not @allows(move) { return }
@@ -189,7 +254,10 @@ pub fn Game.play(edit self, move: Move) {
 // The order of play: what each move that's allowed does, and that it does nothing else.
 spec fn leads_to(game: Game, move: Move, next: Game) -> Bool {
   is_same_attack = next.attack == game.attack
-  is_unkicked = is_same_attack and next.passes == game.passes and next.goals == game.goals
+  is_unkicked = is_same_attack
+    and next.passes == game.passes
+    and next.goals == game.goals
+    and next.card == game.card
   match move {
     :run(run) => {
       phase = if run.child.team == game.position.holder.team {
@@ -204,11 +272,20 @@ spec fn leads_to(game: Game, move: Move, next: Game) -> Bool {
     :stand_firm => is_unkicked and next.phase == :running and next.position == game.position
     :kick(direction) => is_same_attack and follows_kick(game, kick(game.position, direction), next)
     :play_on => next.attack == game.attack + 1
-      and next.position == line_up.for_attack(game.position.gluing, next.attack)
-      and next.position.holder.team != game.position.holder.team
+      and is_lined_up(next)
+      and next.position.holder.team == game.next_attackers()
       and next.phase == :running
       and next.passes.is_empty()
       and next.goals == game.goals
+      and next.card == game.card
+  }
+}
+
+spec fn is_lined_up(game: Game) -> Bool {
+  gluing = game.position.gluing
+  game.position == match game.cup {
+    some(number) => start_of(gluing, number, game.round(), game.position.holder.team)
+    none => line_up.for_attack(gluing, game.attack)
   }
 }
 
@@ -221,10 +298,27 @@ spec fn follows_kick(game: Game, pass: Pass, next: Game) -> Bool {
 
   if next.passes != game.passes + [pass] or next.goals != goals { return false }
   if pass.ending is :received(teammate) and game.kicks_left() > 1 {
-    next.phase == :defending and next.position == game.position.held_by(teammate)
+    next.phase == :defending
+      and next.position == game.position.held_by(teammate)
+      and next.card == game.card
   } else {
-    next.phase == :attack_over and next.position == game.position
+    next.phase == :attack_over
+      and next.position == game.position
+      and is_marked(game, pass, next.card)
   }
+}
+
+// A goal takes every kick of its attack, including the shot.
+spec fn is_marked(game: Game, last_kick: Pass, card: Card) -> Bool {
+  if game.cup is none { return card == game.card }
+  team = game.position.holder.team
+  mark = card.row(team).last() else return false
+  card.row(team) == game.card.row(team) + [mark]
+    and card.row(team.other()) == game.card.row(team.other())
+    and match mark {
+      :goal(kicks) => last_kick.ending == :scored and kicks == game.passes.size + 1
+      :failed => last_kick.ending != :scored
+    }
 }
 
 fn Game.make_kick(edit self, direction: Direction) {
@@ -238,14 +332,25 @@ fn Game.make_kick(edit self, direction: Direction) {
     @phase = :defending
   } else {
     @phase = :attack_over
+    if @cup is not none {
+      @card.add(
+        @position.attackers(),
+        if pass.ending == :scored { :goal(@passes.size) } else { :failed },
+      )
+    }
   }
 }
 
 fn Game.start_next_attack(edit self) {
-  proved require @winner() is none
+  proved require @phase == :attack_over and not @is_over()
 
+  attackers = @next_attackers()
   @attack += 1
-  @position = line_up.for_attack(@position.gluing, @attack)
+  @position = match @cup {
+    some(number) => start_of(@position.gluing, number, @attack / 2, attackers)
+    none => line_up.for_attack(@position.gluing, @attack)
+  }
+
   @passes = []
   @phase = :running
 }

@@ -1,4 +1,4 @@
-import ./helpers { arrange, at }
+import ./helpers { arrange, at, attackers_in_a_cup, cup_after, played, miss }
 
 // Fern can score to the left, lose the ball to the right, or pass down to Gus.
 fn sample() -> Game {
@@ -59,5 +59,25 @@ test "a goal counts for the kicker's team, and the third ends the match" {
     expect game.allows(:play_on) == (goals < 3)
   }
 
-  expect game.winner() == :red
+  expect game.result() == :won(:red)
+}
+
+test "a cup's teams attack in the set order, from each round's line-up, and there's no ninth attack" {
+  gluing = each(Gluing.all)
+  var game = Game(gluing, cup: 7), starts = List.filled(1, game.position)
+  for move in cup_after(gluing, 7, [miss; 8]).moves {
+    expect game.allows(move) and not game.is_over()
+    game.play(move)
+    if move == :play_on { starts.push(game.position) }
+  }
+
+  expect starts == List.filled_by(8, i => start_of(gluing, 7, i / 2, attackers_in_a_cup[i]))
+  expect game.result() == :drawn and played(game, :play_on) == game
+}
+
+test "a cup's card has each goal's kicks, and no move is allowed once it's won" {
+  game = cup_after(each(Gluing.all), 9999, [4, 2, 3, miss, miss]).game()
+  expect game.card.row(:red) == [:goal(4), :failed, :failed]
+    and game.card.row(:blue) == [:goal(2), :goal(3)]
+  expect game.result() == :won(:blue) and game.team_to_move() is none and not game.allows(:play_on)
 }

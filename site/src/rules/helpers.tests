@@ -1,4 +1,6 @@
 import random
+import ./cup { CupNumber }
+import ./defense { can_score }
 import ./field { Direction, Gluing, Square }
 import ./game { Game, Move }
 import ./history { History }
@@ -77,3 +79,42 @@ fn scores_by_playing(position: Position) -> Bool {
 }
 
 pub const attackers_in_a_cup: List<Team> = [:red, :blue, :blue, :red, :red, :blue, :blue, :red]
+
+// This stands for a failed attack, in a list of each attack's kicks.
+pub const miss = 0
+
+// A cup between friends, up to the end of the last attack that's listed.
+pub fn cup_after(gluing: Gluing, number: CupNumber, attacks: [Int]) -> History {
+  var history = History { gluing, skill: none, cup: number }, game = history.game()
+  for i, kicks in attacks {
+    if i > 0 {
+      history.moves.push(:play_on)
+      game.play(:play_on)
+    }
+
+    moves = find_attack(game, kicks) else panic("there's no such attack")
+    for move in moves { game.play(move) }
+    history.moves.extend(moves)
+  }
+
+  history
+}
+
+// Searches for moves that score with just so many kicks, or that lose the ball for a miss. The
+// defenders stand firm.
+fn find_attack(game: Game, kicks: Int) -> List<Move>? {
+  if kicks == 1 and not can_score(game.position) { return none }
+  for run in game.position.runs(game.position.attackers()) {
+    for pass in choices(game.position.after(run)) {
+      turn: List<Move> = [:run(run), :kick(pass.direction)]
+      if kicks == miss and not pass.is_on_target() { return turn }
+      if kicks == 1 and pass.ending == :scored { return turn }
+      if kicks > 1 and pass.ending is :received(_) {
+        next = played(played(played(game, turn[0]), turn[1]), :stand_firm)
+        if find_attack(next, kicks - 1) is some(rest) { return turn + [Move.stand_firm] + rest }
+      }
+    }
+  }
+
+  none
+}

@@ -1,16 +1,17 @@
 // A match is saved as its moves. They're played again to load it, so a saved match can't break a
 // rule.
 import json { Json }
+import ./cup { CupNumber }
 import ./field { Gluing }
 import ./game { Game, Move }
 import ./opponent { Skill }
 
-// `skill` is none in a match between two friends.
-pub data History { gluing: Gluing, skill: Skill?, moves: List<Move> = [] }
+// `skill` is none in a match between two friends, and `cup` is none in a First to 3.
+pub data History { gluing: Gluing, skill: Skill?, cup: CupNumber? = none, moves: List<Move> = [] }
 pub History is Json
 
 pub fn History.game(self) -> Game {
-  var game = Game(@gluing)
+  var game = Game(@gluing, cup: @cup)
   for move in @moves { game.play(move) }
   game
 }
