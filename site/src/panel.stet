@@ -2,6 +2,7 @@
 import icons { Icon }
 import ./commentary
 import ./pointing
+import ./rules/cup { rounds_per_cup }
 import ./rules/field { Direction }
 import ./rules/game { goals_to_win, kicks_per_attack }
 import ./rules/pass { Ending, Pass, choices }
@@ -33,7 +34,11 @@ view Scoreboard() {
         for i in 0..kicks_per_attack { <i class.spent={i >= session.game.kicks_left()}></i> }
       </div>
       <span>{commentary.time_left(session.game)}</span>
-      <small>"First to {goals_to_win}"</small>
+      if session.game.cup is none {
+        <small>"First to {goals_to_win}"</small>
+      } else {
+        <small>"Round {session.game.round() + 1} of {rounds_per_cup}"</small>
+      }
     </div>
     <Score team={:blue}/>
   </div>

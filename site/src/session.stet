@@ -2,6 +2,7 @@
 import storage
 import ./frames { animate }
 import ./motion { Motion, time_for }
+import ./rules/cup { CupNumber }
 import ./rules/field { Gluing }
 import ./rules/game { Game, Move }
 import ./rules/history { History }
@@ -14,9 +15,12 @@ const thinking_time = 700ms
 live saved = storage.slot("match", History { gluing: :twisted_ends, skill: :easy }, area: :tab)
 
 var history = @saved.value
-pub live game = @history.game()
+
+// This is kept in step with the history. Playing that again at each move would draw a cup's
+// line-ups again.
+pub var game = @history.game()
 pub live skill = @history.skill
-pub var is_setting_up = @history.moves.is_empty()
+pub var is_setting_up = not @history.has_begun()
 
 // The move that's playing out. It isn't part of `game` until it ends, so the score can't give it
 // away.
@@ -32,17 +36,18 @@ live awaits_move = not @is_paused and @under_way is none and @game.team_to_move(
 pub live is_pages_turn = @skill is not none and @game.team_to_move() == :blue
 pub live awaits_person = @awaits_move and not @is_pages_turn
 
-pub live can_resume = not @history.moves.is_empty() and not @game.is_over()
+pub live can_resume = @history.has_begun() and not @game.is_over()
 
 pub fn set_up() { @is_setting_up = true }
 pub fn resume() { @is_setting_up = false }
 pub fn watch(goal: Int?) { @watching = goal }
 
-pub fn kick_off(gluing: Gluing, opponent: Skill?) {
+pub fn kick_off(gluing: Gluing, opponent: Skill?, cup: CupNumber?) {
   play.stop()
   @under_way = none
   @watching = none
-  @history = History { gluing, skill: opponent }
+  @history = History { gluing, skill: opponent, cup }
+  @game = @history.game()
   @saved.set(@history)
   @is_setting_up = false
 }
@@ -64,6 +69,7 @@ pub action play(move: Move) {
   @under_way = none
   if next.goals.size > @game.goals.size { @watching = next.goals.size - 1 }
   @history.moves.push(move)
+  @game = next
 }
 
 task play_for_page {

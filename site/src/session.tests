@@ -2,7 +2,9 @@ import json
 import test_tabs { BrowserTab, becomes_true, css, open_tab, wait }
 import ./rules/position { Run }
 import ./rules/threats { open_shots }
-import ./steps { choose, click_square, heading, open_saved, run_to, scores, stands_on, start }
+import ./steps {
+  choose, click_square, heading, open_saved, run_to, scores, stage_of_match, stands_on, start,
+}
 import ./commentary
 
 with test_tabs
@@ -69,7 +71,8 @@ test "at every skill and on every gluing, one of the page's children closes two 
 }
 
 test "a saved match that can't be read leaves the first screen" {
-  expect open_saved(`{"gluing": "pretzel"}`).is_visible("Kick off")
+  text = each(`{"gluing": "pretzel"}`, `{"gluing": "plain", "cup": 0}`)
+  expect open_saved(text).is_visible("Kick off")
 }
 
 // On the Doughnut, the Reds lose the ball. Then Lina passes to Ravi, who scores.
@@ -88,6 +91,16 @@ test "a reload keeps the gluing, the friend, the Blues' goal and the latest move
   expect stands_on(tab, "fern", 3, 5) and tab.is_visible("Replay goal 1, by Ravi")
   expect tab.stored(:tab, "match")
     == json.encode(History { gluing: :plain, skill: none, moves: blue_goal + [Move.play_on] })
+}
+
+test "a match that was saved before there were cups loads as a First to 3, where it left off" {
+  tab = open_saved(
+    `{"gluing":"plain","skill":"hard","moves":[{"run":{"child":"gus","dx":-1,"dy":0}},`
+      + `{"kick":"right"},"play_on",{"run":{"child":"ravi","dx":1,"dy":2}},{"kick":"left"},`
+      + `"stand_firm",{"run":{"child":"pip","dx":1,"dy":0}},{"kick":"up_right"},"play_on"]}`
+  )
+  expect stage_of_match(tab) == "First to 3" and scores(tab) == ["0", "1"]
+  expect heading(tab) == "Reds: move a child" and stands_on(tab, "fern", 3, 5)
 }
 
 test "a saved move that breaks a rule is skipped" {

@@ -22,6 +22,9 @@ legend { margin-bottom: 0.5rem; padding: 0; font-weight: 700 }
 .gluing svg { --seam-scale: 6.5; width: 5.2rem; height: auto }
 .gluing rect { fill: #2f7443 }
 
+.cup-number { grid-template-columns: 1fr 1fr; align-items: center; gap: 0.5rem; font-weight: 600 }
+.cup-number input { min-width: 0 }
+
 .summary { min-height: 2lh; color: var(--muted-foreground) }
 
 /* On a short screen, the way to start stays in view. */

@@ -1,6 +1,8 @@
 // The choices to make before a match.
 import ./drawing/scenery { Seams }
+import ./rules/cup { CupNumber, highest_cup_number }
 import ./rules/field { Gluing, height, width }
+import ./rules/game { goals_to_win }
 import ./rules/opponent { Skill }
 import ./session
 
@@ -21,6 +23,12 @@ table summary_of(gluing: Gluing) -> Str {
 pub view SetupPanel(edit gluing: Gluing) {
   var is_against_page = session.skill is not none
   var skill = session.skill else Skill.easy
+  var is_cup = session.game.cup is not none
+
+  // This is kept as text, so that a mistake stays in its field until it's mended.
+  var typed_number = "{1 + Random.below(highest_cup_number)}"
+  live cup = if @is_cup { read_cup_number(@typed_number) } else { none }
+  live lacks_number = @is_cup and @cup is none
 
   <p>"Three a side, with coats for goalposts, and a ball that can't go out."</p>
   <GluingPicker gluing={edit @gluing}/>
@@ -47,10 +55,12 @@ pub view SetupPanel(edit gluing: Gluing) {
       }
     </div>
   </fieldset>
+  <KindPicker is_cup={edit @is_cup} typed_number={edit @typed_number} lacks_number={@lacks_number}/>
   <div class="choices starts">
     <button
       class="primary"
-      on.click={session.kick_off(@gluing, if @is_against_page { @skill } else { none })}
+      disabled={@lacks_number}
+      on.click={session.kick_off(@gluing, if @is_against_page { @skill } else { none }, @cup)}
     >
       "Kick off"
     </button>
@@ -58,6 +68,37 @@ pub view SetupPanel(edit gluing: Gluing) {
       <button on.click={session.resume()}>"Resume match"</button>
     }
   </div>
+}
+
+fn read_cup_number(typed: Str) -> CupNumber? { CupNumber.of(try typed.trim().to_int()) }
+
+view KindPicker(edit is_cup: Bool, edit typed_number: Text, lacks_number: Bool) {
+  <fieldset>
+    <legend>"What kind of match?"</legend>
+    <div class="choices">
+      <button class="plain" aria-pressed={not @is_cup} on.click={@is_cup = false}>
+        "First to {goals_to_win}"
+      </button>
+      <button class="plain" aria-pressed={@is_cup} on.click={@is_cup = true}>"Cup"</button>
+    </div>
+    if @is_cup {
+      <label class="cup-number">
+        "Cup number"
+        <input
+          inputmode="numeric"
+          autocomplete="off"
+          aria-invalid={lacks_number}
+          aria-describedby={if lacks_number { "number-wanted" } else { none }}
+          value={edit @typed_number}
+        />
+      </label>
+    }
+    if lacks_number {
+      <p id="number-wanted" class="danger" role="alert">
+        "Give a cup number from 1 to {highest_cup_number}."
+      </p>
+    }
+  </fieldset>
 }
 
 view GluingPicker(edit gluing: Gluing) {

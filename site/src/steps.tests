@@ -1,5 +1,7 @@
 // The steps that page tests share.
 import test_tabs { BrowserTab, css, open_tab, wait }
+import ./rules/position { Position }
+import ./rules/teams { Child }
 
 pub fn start_with_friend(gluing: Str) -> BrowserTab { start(gluing, "A friend") }
 
@@ -8,6 +10,15 @@ pub fn start(gluing: Str, opponent: Str) -> BrowserTab {
   tab.set_frame_rate(4)
   tab.click(gluing)
   tab.click(opponent)
+  tab.click("Kick off")
+  tab
+}
+
+pub fn start_cup(gluing: Str, opponent: Str, number: Str) -> BrowserTab {
+  tab = open_tab("/")
+  tab.set_frame_rate(4)
+  for button in [gluing, opponent, "Cup"] { tab.click(button) }
+  tab.type("Cup number", number)
   tab.click("Kick off")
   tab
 }
@@ -54,6 +65,13 @@ pub fn stands_on(tab: BrowserTab, child: Str, x: Int, y: Int) -> Bool {
   transform.starts_with("translate({x}.50 {y}.50)")
 }
 
+pub fn expect_everyone_at(tab: BrowserTab, position: Position) {
+  for child in Child.all {
+    expect stands_on(tab, child.name, position.square_of(child).x, position.square_of(child).y)
+  }
+}
+
+pub fn stage_of_match(tab: BrowserTab) -> Text { tab.texts(css(".kicks small")).join("") }
 pub fn heading(tab: BrowserTab) -> Text { tab.texts(css(".status-text h2")).join("") }
 pub fn advice(tab: BrowserTab) -> Text { tab.texts(css(".status-text p")).join("") }
 pub fn caption(tab: BrowserTab) -> Text { tab.texts(css(".caption p")).join("") }

@@ -15,3 +15,6 @@ pub fn History.game(self) -> Game {
   for move in @moves { game.play(move) }
   game
 }
+
+// Before its first move, a First to 3 is no different from a new one. A cup has its number to keep.
+pub fn History.has_begun(self) -> Bool { @cup is not none or not @moves.is_empty() }
