@@ -1,6 +1,7 @@
 // The score, and the buttons for the move that's due.
 import icons { Icon }
 import ./commentary
+import ./cup_card { CupCard }
 import ./pointing
 import ./rules/cup { rounds_per_cup }
 import ./rules/field { Direction }
@@ -11,6 +12,7 @@ import ./session
 
 pub view MatchPanel() {
   <Scoreboard/>
+  if session.game.cup is some(number) { <CupCard game={session.game} number={number}/> }
   <div class="status-text" role="status">
     if session.is_pages_turn {
       <h2>"The Blues are thinking…"</h2>
