@@ -87,13 +87,26 @@ h1.compact { font-size: 1.1rem }
   text-align: center;
 }
 
-@media (max-width: 52rem) {
-  main { grid-template: auto 1fr / minmax(0, 1fr); height: auto; min-height: 100dvh }
-  .frame { --squares-across: 13; --squares-down: 9; position: sticky; top: 0; z-index: 1; height: min(88vw, 50dvh) }
+/* A phone, either way up. */
+@media (max-width: 52rem), (max-height: 32rem) {
   h1.compact { display: none }
-  .panel { gap: 0.75rem; padding: 0.9rem; overflow: visible }
+  .panel { gap: 0.5rem; padding: 0.6rem 0.9rem }
 
   /* This is tight so that three lines fit below the true field on a small phone. */
   .caption { inset: auto 0.25rem 0.2rem }
   .caption p { padding: 0.25em 0.7em; border-radius: 0.8em; line-height: 1.15 }
+}
+
+/* Upright, the panel goes under the field. */
+@media (max-width: 34rem), (max-width: 52rem) and (height > 32rem) {
+  main { grid-template: auto 1fr / minmax(0, 1fr); height: auto; min-height: 100dvh }
+  .frame { --squares-across: 13; --squares-down: 9; position: sticky; top: 0; z-index: 1; height: min(88vw, 50dvh) }
+  .panel { overflow: visible }
+}
+
+/* Sideways, it stays beside the field, which leaves room underneath for its caption. */
+@media (width > 34rem) and (max-height: 32rem) {
+  main { grid-template-columns: minmax(0, 1fr) min(22rem, 50vw) }
+  .frame { --squares-across: 13; --squares-down: 11 }
+  .panel { gap: 0.35rem; padding: 0.4rem 0.6rem }
 }

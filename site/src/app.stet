@@ -13,6 +13,14 @@ var is_zoomed_out = false
 var shows_help = false
 
 view Page() {
+  // On a phone, the setup is scrolled to reach its last choices, which would then hide the score.
+  task show_top_of_panel {
+    restart on session.is_setting_up
+
+    Window.scroll("html", 0, 0)
+    Window.scroll("panel", 0, 0)
+  }
+
   <main class="light">
     <div class="frame" class.zoomed-out={@is_zoomed_out and not session.is_setting_up}>
       if session.is_setting_up {
@@ -24,7 +32,7 @@ view Page() {
         <ZoomButton/>
       }
     </div>
-    <div class="panel">
+    <div class="panel" id="panel">
       <h1 class.compact={not session.is_setting_up}>"Football Without Touchlines"</h1>
       if session.is_setting_up {
         <SetupPanel gluing={edit @gluing}/>

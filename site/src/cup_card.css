@@ -1,4 +1,4 @@
-.cup-card { flex: none; border: 0; background: none }
+.cup-card { flex: none; margin: 0; padding: 0; border: 0; background: none }
 .cup-card :global(table) { width: 100%; min-width: 0; table-layout: fixed; border-collapse: separate; border-spacing: 2px }
 
 .cup-card :is(th, td) {
@@ -9,7 +9,7 @@
   border-radius: 0.3rem;
   box-shadow: none;
   font-weight: 700;
-  line-height: var(--card-row-height, 1.6);
+  line-height: 1.5;
   text-align: center;
 }
 

@@ -42,3 +42,19 @@
 .goals button:hover, .goals [aria-pressed="true"] { background: var(--secondary) }
 .goals i { display: flex; padding: 0.3rem; border-radius: 50%; color: #fff; font-size: 0.8rem }
 .goals small { margin-left: auto; color: var(--muted-foreground) }
+
+/* On a phone, the card and the move's buttons have to fit on the screen with the field. */
+@media (max-width: 52rem), (max-height: 32rem) {
+  .score { display: flex; align-items: center; justify-content: center; gap: 0.5rem }
+  .score b { font-size: 1.9rem }
+  .kicks { line-height: 1.15 }
+  .status-text h2 { margin: 0; font-size: 1.25rem }
+}
+
+@media (width > 34rem) and (max-height: 32rem) {
+  .status-text h2 { font-size: 1.1rem }
+  .status-text p { line-height: 1.25 }
+  .controls { flex: none; min-height: 9rem }
+  .compass { grid-template-rows: repeat(3, 2.8rem); gap: 0.2rem }
+  .compass button { gap: 0; line-height: 1.2 }
+}

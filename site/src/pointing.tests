@@ -50,7 +50,8 @@ test "on a phone, one tap shows a move and a second makes it" {
 }
 
 test "on a phone, both of a run's sentences show, and leave the true field clear" {
-  (across, down) = each((320, 568), (360, 640), (390, 800))
+  set_time_limit(120s)
+  (across, down) = each((320, 568), (360, 640), (360, 740), (390, 800), (667, 375), (800, 380))
   moves: List<Move> = [
     :run(Run { child: :jo, dx: 1, dy: 2 }),
     :kick(:left),

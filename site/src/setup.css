@@ -15,17 +15,26 @@ legend { margin-bottom: 0.5rem; padding: 0; font-weight: 700 }
   border: 2px solid var(--rule);
   border-radius: var(--radius);
   font-weight: 600;
+  scroll-margin-bottom: 8rem;
 }
 
 .plain:disabled { opacity: 0.4 }
 .plain[aria-pressed="true"] { border-color: var(--ink); background: #fff }
-.gluing svg { --seam-scale: 6.5; width: 5.2rem; height: auto }
+.gluing svg { --seam-scale: 6.5; width: 4.2rem; height: auto }
 .gluing rect { fill: #2f7443 }
 
-.cup-number { grid-template-columns: 1fr 1fr; align-items: center; gap: 0.5rem; font-weight: 600 }
-.cup-number input { min-width: 0 }
+.cup-number { display: flex; align-items: center; gap: 0.5rem; margin: 0; font-weight: 700 }
+.cup-number input { flex: none; width: calc(50% - 0.25rem); margin-left: auto }
 
 .summary { min-height: 2lh; color: var(--muted-foreground) }
 
-/* On a short screen, the way to start stays in view. */
-.starts { position: sticky; bottom: 0.5rem }
+/* On a short screen, the way to start stays in view, with the number that it needs. */
+.starts {
+  position: sticky;
+  bottom: 0;
+  display: grid;
+  gap: 0.5rem;
+  padding-bottom: 0.25rem;
+  background: var(--paper);
+  box-shadow: 0 0 0 0.35rem var(--paper);
+}

@@ -55,24 +55,29 @@ pub view SetupPanel(edit gluing: Gluing) {
       }
     </div>
   </fieldset>
-  <KindPicker is_cup={edit @is_cup} typed_number={edit @typed_number} lacks_number={@lacks_number}/>
-  <div class="choices starts">
-    <button
-      class="primary"
-      disabled={@lacks_number}
-      on.click={session.kick_off(@gluing, if @is_against_page { @skill } else { none }, @cup)}
-    >
-      "Kick off"
-    </button>
-    if session.can_resume {
-      <button on.click={session.resume()}>"Resume match"</button>
+  <KindPicker is_cup={edit @is_cup}/>
+  <div class="starts">
+    if @is_cup {
+      <NumberField typed={edit @typed_number} is_wrong={@lacks_number}/>
     }
+    <div class="choices">
+      <button
+        class="primary"
+        disabled={@lacks_number}
+        on.click={session.kick_off(@gluing, if @is_against_page { @skill } else { none }, @cup)}
+      >
+        "Kick off"
+      </button>
+      if session.can_resume {
+        <button on.click={session.resume()}>"Resume match"</button>
+      }
+    </div>
   </div>
 }
 
 fn read_cup_number(typed: Str) -> CupNumber? { CupNumber.of(try typed.trim().to_int()) }
 
-view KindPicker(edit is_cup: Bool, edit typed_number: Text, lacks_number: Bool) {
+view KindPicker(edit is_cup: Bool) {
   <fieldset>
     <legend>"What kind of match?"</legend>
     <div class="choices">
@@ -81,24 +86,25 @@ view KindPicker(edit is_cup: Bool, edit typed_number: Text, lacks_number: Bool) 
       </button>
       <button class="plain" aria-pressed={@is_cup} on.click={@is_cup = true}>"Cup"</button>
     </div>
-    if @is_cup {
-      <label class="cup-number">
-        "Cup number"
-        <input
-          inputmode="numeric"
-          autocomplete="off"
-          aria-invalid={lacks_number}
-          aria-describedby={if lacks_number { "number-wanted" } else { none }}
-          value={edit @typed_number}
-        />
-      </label>
-    }
-    if lacks_number {
-      <p id="number-wanted" class="danger" role="alert">
-        "Give a cup number from 1 to {highest_cup_number}."
-      </p>
-    }
   </fieldset>
+}
+
+view NumberField(edit typed: Text, is_wrong: Bool) {
+  <label class="cup-number">
+    "Cup number"
+    <input
+      inputmode="numeric"
+      autocomplete="off"
+      aria-invalid={is_wrong}
+      aria-describedby={if is_wrong { "number-wanted" } else { none }}
+      value={edit @typed}
+    />
+  </label>
+  if is_wrong {
+    <p id="number-wanted" class="danger" role="alert">
+      "Give a cup number from 1 to {highest_cup_number}."
+    </p>
+  }
 }
 
 view GluingPicker(edit gluing: Gluing) {
