@@ -112,8 +112,17 @@ test "the rules can be read and put away" {
   tab = open_tab("/")
   tab.click("How to play")
   expect tab.has_text(css("dialog"), "You have 4 kicks to score.")
+  expect tab.has_text(css("dialog"), "A cup has 4 rounds.")
+  expect tab.has_text(css("dialog"), "the team whose goals took fewer kicks wins")
   tab.click("Got it")
   expect tab.count(css("dialog")) == 0
+}
+
+test "on a phone, the rules open at their top" {
+  tab = open_tab("/")
+  tab.resize(360, 740)
+  tab.click("How to play")
+  expect tab.bounding_box(css("dialog h2")).y > 0.0
 }
 
 test "random clicking breaks nothing" {

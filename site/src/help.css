@@ -1,3 +1,4 @@
+h2 { outline: none }
 ol { display: grid; gap: 0.6rem; margin: 0 0 1rem; padding-left: 1.3rem }
 
 .legend {

@@ -1,12 +1,14 @@
 // The rules in words, and a key to the marks on the grass.
 import widgets/dialog { Dialog }
+import ./rules/cup { rounds_per_cup }
 import ./rules/game { goals_to_win, kicks_per_attack }
 import ./rules/pass { longest_pass }
 import ./rules/position { longest_run }
 
 pub view HowToPlay(on.close) {
   <Dialog aria-label="How to play" on.close={on.close()}>
-    <h2>"How to play"</h2>
+    // With the focus on the button, a small screen would open on the last rule.
+    <h2 tabindex="-1" autofocus>"How to play"</h2>
     <ol>
       <Rule title="The edges join up.">
         "Edges of one color are glued so that their arrows match. The faint fields are copies of "
@@ -25,8 +27,17 @@ pub view HowToPlay(on.close) {
         "the four beside it, even across a seam."
       </Rule>
       <Rule title="You have {kicks_per_attack} kicks to score.">
-        "Once you score, lose the ball or run out, the other team attacks the same goal. The first "
-        "to {goals_to_win} goals wins."
+        "Once you score, lose the ball or run out, the next attack starts, at the same goal. In a "
+        "First to {goals_to_win}, the teams attack by turns, and the first to {goals_to_win} goals wins."
+      </Rule>
+      <Rule title="A cup has {rounds_per_cup} rounds.">
+        "In each, both teams attack once from the same line-up. The Reds go first in rounds 1 and 3, "
+        "and the Blues in 2 and 4. The same cup number and gluing always give the same line-ups."
+      </Rule>
+      <Rule title="Most goals wins the cup.">
+        "If goals are level, the team whose goals took fewer kicks wins, or else it's a draw. The "
+        "card shows each goal's kicks, and a cross for a failed attack. The cup ends early if an "
+        "attack leaves one team unable to catch up."
       </Rule>
     </ol>
     <p>"One shot is easy to block. Look for a square with two, going different ways round."</p>
