@@ -72,5 +72,7 @@ spec fn have_swapped_places(reds: Position, blues: Position) -> Bool {
 pub proof fn is_even_handed(gluing: Gluing, number: CupNumber, round: Round, other: Round) {
   spec reds = start_of(gluing, number, round, :red)
   claim have_swapped_places(reds, start_of(gluing, number, round, :blue))
+  claim reds.square_of(:lina) == Square { x: 4, y: 3 }
+    and reds.square_of(:pip) == Square { x: 8, y: 3 }
   claim other == round or start_of(gluing, number, other, :red).ball() != reds.ball()
 }

@@ -3,7 +3,7 @@ import ./field { Direction, Square }
 import ./goal
 import ./pass { kick, longest_pass, obstacle }
 import ./position { Position, Run }
-import ./threats { can_be_taken, shots }
+import ./threats { can_be_taken, is_real_shot, shots }
 
 // No defender can get between the goal and a child who stands right in front of the box.
 const cost_of_point_blank = 15
@@ -112,7 +112,14 @@ fn danger(position: Position) -> (Bool, Int, Int) {
 pub fn can_score(position: Position) -> Bool {
   claim result == not is_safe(position)
 
-  shots(position).any(direction => can_be_taken(position, direction))
+  lines = shots(position)
+  prove every direction: Direction {
+    lines.has(direction) or not is_real_shot(position, direction)
+  } by {
+    if not lines.has(direction) { threats.no_shot_without_line(position, direction) }
+  }
+
+  lines.any(direction => can_be_taken(position, direction))
 }
 
 // How much of the field has a clear line to the goal, which is what the next pass could use.

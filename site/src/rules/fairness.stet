@@ -3,7 +3,7 @@ import ./defense { can_score, is_defender_run, is_safe }
 import ./field { Direction }
 import ./pass { choices, kick }
 import ./position { Position, Run }
-import ./threats { shot_toward }
+import ./threats { is_real_shot, shot_toward }
 
 // There's no shot yet, some first turn makes one, and no first turn makes a goal certain.
 pub spec fn is_fair(start: Position) -> Bool {
@@ -56,13 +56,34 @@ fn first_passes(start: Position) -> List<Position> {
   }
 
   var found = List<Position>()
-  for run in start.runs(start.attackers()) {
-    for pass in choices(start.after(run)) {
-      if pass.ending is :received(receiver) { found.push(pass.position.held_by(receiver)) }
+  runs = start.runs(start.attackers())
+  for i, run in runs {
+    invariant every tried in runs[..i] {
+      every direction: Direction {
+        if after_turn(start, tried, direction) is some(next) { found.has(next) }
+      }
     }
+
+    found.append(passes_after(start, run))
   }
 
   found
+}
+
+fn passes_after(start: Position, run: Run) -> List<Position> {
+  require run.child.team == start.attackers() and start.allows(run)
+  claim every next in result {
+    any direction: Direction { after_turn(start, run, direction) == next }
+  }
+
+  claim every direction: Direction {
+    if after_turn(start, run, direction) is some(next) { result.has(next) }
+  }
+
+  choices(start.after(run)).filter_map(pass => {
+    :received(receiver) = pass.ending else return none
+    pass.position.held_by(receiver)
+  })
 }
 
 fn all_have_saves(positions: [Position]) -> Bool {
@@ -91,5 +112,10 @@ fn cuts_every_line(position: Position, run: Run) -> Bool {
 
   if run.child.team != position.defenders() or not position.allows(run) { return false }
   after = position.after(run)
-  Direction.all.all(direction => shot_toward(after, direction) is none)
+  if Direction.all.any(direction => shot_toward(after, direction) is not none) { return false }
+  prove every direction: Direction { not is_real_shot(after, direction) } by {
+    threats.no_shot_without_line(after, direction)
+  }
+
+  true
 }

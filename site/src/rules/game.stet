@@ -178,6 +178,9 @@ pub proof fn offers_every_shot(game: Game, run: Run, direction: Direction) {
   claim game.shots_on_offer().has(Pass { ..shot, position: game.position })
 
   threats.no_shot_is_missed(game.position, run, direction)
+  prove threats.is_real_shot(game.position, direction)
+  prove threats.real_shots(game.position).has(direction)
+  prove any offered in open_shots(game.position) { offered.direction == direction }
   prove open_shots(game.position).has(Pass { ..shot, position: game.position })
 }
 
@@ -213,6 +216,12 @@ pub fn Game.allows(self, move: Move) -> Bool {
     :stand_firm => @phase == :defending
     :play_on => @phase == :attack_over and not @is_over()
   }
+}
+
+// A cup's card only has a result once that's certain (card.stet), and then nobody can play on.
+pub proof fn stops_at_the_result(game: Game, move: Move) {
+  require game.cup is not none and game.card.result() is not none
+  claim not game.allows(move)
 }
 
 // A move that isn't allowed changes nothing.

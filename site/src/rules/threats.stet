@@ -60,7 +60,7 @@ pub spec fn real_shots(position: Position) -> [Direction] {
   Direction.all.filter(direction => is_real_shot(position, direction))
 }
 
-spec fn is_real_shot(position: Position, direction: Direction) -> Bool {
+pub spec fn is_real_shot(position: Position, direction: Direction) -> Bool {
   any run: Run { scores_after(position, run, direction) }
 }
 
@@ -126,7 +126,7 @@ pub proof fn no_shot_is_missed(position: Position, run: Run, direction: Directio
   }
 }
 
-proof fn no_shot_without_line(position: Position, direction: Direction) {
+pub proof fn no_shot_without_line(position: Position, direction: Direction) {
   require shot_toward(position, direction) is none
 
   claim every run: Run { not scores_after(position, run, direction) } by {
