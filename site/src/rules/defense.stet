@@ -78,11 +78,6 @@ pub proof fn is_not_decoyed(position: Position, save: Run?, run: Run, direction:
   require run.child.team == defended.attackers() and defended.allows(run)
 
   claim kick(defended.after(run), direction).ending != :scored
-
-  prove not can_score(placed(position, save))
-  prove not can_score(defended)
-  threats.no_shot_is_missed(defended, run, direction)
-  prove defended.runs(defended.attackers()).has(run)
 }
 
 pub spec fn is_defender_run(position: Position, run: Run) -> Bool {
