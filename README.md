@@ -76,13 +76,14 @@ The ticket left some things open, which were decided like this:
 - An attack's cell stays marked as the current one until "Play on".
 - A cup is under way from its kick-off, so a reload before the first move doesn't lose its number.
 - A cup's four line-ups each have the ball on a different square.
+- A kicker whose own kick comes back to them counts as its receiver, as they do in play.
 
 ## The rules that it keeps
 
 The claims are in site/src, mostly in rules/. Each is about calls that return, and only a kick is
 proved not to panic. No claim says what a view draws. They take as given the field's size, the squares of
-the goal and the box, the tables of directions, gluings and teams, and the numbers under "How to play".
-Those are only tested.
+the goal and the box, the tables of directions, gluings and teams, and the numbers under "How to play"
+and "The cup". Those are only tested.
 
 **Every child has one true square.**
 - Proved: each child has one square, which nobody shares and which is outside the box. A run moves
@@ -122,10 +123,31 @@ Those are only tested.
 - Proved: an attacker runs and then there's one kick. If an attacker gets it and a kick is left, the
   defenders place one child or stand firm. Nothing is allowed out of turn, a move that isn't allowed
   changes nothing, and undoing a run puts everyone back (game.stet).
-- Proved: an attack has at most four kicks, and the teams attack by turns, with the Reds first.
-- Proved: a goal is counted just when a kick scores, and for the kicker's team. The first team with
-  three wins, and no move is allowed after that.
-- Only tested: that no line-up gives a shot at once, the scoreboard, and saving.
+- Proved: an attack has at most four kicks. In a First to 3 the teams attack by turns, with the Reds
+  first. A cup goes Reds, Blues, Blues, Reds, twice over at most.
+- Proved: a goal is counted just when a kick scores, and for the kicker's team. In a First to 3, the
+  first team with three wins, and no move is allowed after that.
+- Only tested: that no line-up of a First to 3 gives a shot at once, the scoreboard, and saving.
+
+**A cup is fair.**
+- Proved: each attack starts from the line-up that the cup's number and gluing draw for its round, and no
+  move changes the number (game.stet).
+- Proved: both attacks of a round have the same line-up, with places swapped and defenders on (4, 3) and
+  (8, 3). It's fair for both teams, and no other round of that cup has it (cup.stet).
+- Proved: a line-up is passed as fair just if it meets the three conditions (fairness.stet). Line-ups are
+  drawn until one passes, so that's checked on every call.
+- Only tested: that one is always found, and that they vary widely. The tests draw cups 1 to 100 under
+  each gluing, and all 9999 were drawn once by hand.
+- Only tested: reading the number that's typed.
+
+**A cup is never won while the other team could still draw or win, and stops once its result is certain.**
+- Proved: as an attack ends, and only then, its team's row gets the goal's kicks or a cross. The card's
+  goals are the score, and no goal takes fewer than two kicks (game.stet).
+- Proved: a full card is won on goals and then on kicks, or else is drawn. Any other card has a result
+  just if every way of filling it in gives that same result (card.stet).
+- Proved: "Play on" is allowed after an attack just if the card has no result. Once it has one, no move
+  is allowed (game.stet).
+- Only tested: the heading, drawing the card, its words for a screen reader, and that it fits on a phone.
 
 **Each goal replays unrolled into straight lines.**
 - Proved: a goal keeps all of its attack's passes, in order (game.stet). Each is unrolled to a straight
@@ -170,13 +192,13 @@ previewed is allowed, and that the page has some run to make. `stet review --gua
 
 | In site/src | What it has |
 |-|-|
-| rules/ | The game and the opponent, with no vars or views |
+| rules/ | The game, the cup and the opponent, with no vars or views |
 | drawing/ | The SVG for the field, its copies, the children and passes |
 | session.stet, pointing.stet | The match that's under way, and what's being pointed at |
 | intent.stet, motion.stet, commentary.stet | What a click means, where things are in a move, and what to say |
 | app.stet and the rest | The views |
 
-It uses Stet's look, icons and dialog. These parts were left out:
+It uses Stet's look, icons and dialog, and extra/data_table for the card. These parts were left out:
 
 - extra/zoomable, since its drags and double clicks would compete with the field's own, and the two
   useful views need only one button.
