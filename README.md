@@ -14,7 +14,7 @@ in Chromium.
 ## How to play
 
 1. **Move one child,** up to 4 steps along the rows and columns. Nobody runs with the ball, or stops
-   in the box round the goal.
+   in the box round the goal. The run can be left out, with "Stay put".
 2. **Make one straight kick,** which rolls up to 12 squares in one of eight directions. Between the
    coats, from either side, is a goal.
 3. **The defenders may then place one child,** by the same kind of run. They intercept any ball on
@@ -28,6 +28,10 @@ A click anywhere else kicks toward that place, as does one on the eight squares 
 Pointing shows what a move would lead to. On a touch screen, one tap shows it and a second makes it. On
 the field, the arrow keys point and Enter chooses. A match outlasts a reload, even in the middle of a
 move, but not the closing of its tab.
+
+"Stay put" moves nobody and uses no kick, and the turn still ends with one kick. Until then, "Go back"
+leaves the match exactly as it was. If a kick would score with nobody running, the advice is to stay put.
+The page always attacks with a run.
 
 A child *has a shot* if, with the ball, they could score with that kick after one allowed run by a
 teammate. Only those are gold or counted, for either team. A *decoy* is a line to the goal that has both
@@ -61,6 +65,11 @@ stand by the goal, and the other four children may be anywhere, so long as the l
 - the child with the ball has no shot;
 - some first run and kick gives the receiver a shot;
 - whatever the first run and kick, the defenders can still keep the second kick from scoring.
+
+**In a few line-ups, the first turn still needs a run.** There, staying put and passing would leave the
+defenders no save, which would break the third condition. So "Stay put" is disabled for that one turn, for
+both teams, and a note says why. That's 198 of the 159,984 line-ups, such as round 1 of cup 22 on the
+Doughnut. Drawing those again would instead have changed cups that were saved or shared.
 
 Most goals wins. If goals are level, the team whose goals took fewer kicks in all wins, and if kicks are
 level too it's a draw. A goal takes every kick of its attack, and an attack that fails counts for nothing.
