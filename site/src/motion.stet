@@ -17,7 +17,7 @@ pub fn time_for(position: Position, move: Move) -> Duration {
     :run(run) => 250ms + 70ms * run.steps()
     :kick(direction) => flight_time(kick(position, direction))
     :play_on => 700ms
-    :take_back | :stand_firm => 0ms
+    :stay_put | :take_back | :stand_firm => 0ms
   }
 }
 

@@ -13,10 +13,11 @@ import ./threats { open_shots }
 pub const kicks_per_attack = 4
 pub const goals_to_win = 3
 
-// In their turn the attackers run and then kick. The defenders place one child before the next.
+// In their turn the attackers run or stay put, and then kick. The defenders place one child before
+// the next.
 pub type Phase = running | kicking(before_run: Position) | defending | attack_over
 
-pub type Move = run(Run) | take_back | kick(Direction) | stand_firm | play_on
+pub type Move = run(Run) | take_back | kick(Direction) | stand_firm | play_on | stay_put
 pub Move is Json
 
 pub type Goal { pub readonly build_up: List<Pass>, pub readonly shot: Pass }
@@ -156,6 +157,9 @@ pub fn Game.kicks_left(self) -> Int { kicks_per_attack - @passes.size }
 // Whether the attackers are to move, and won't have another turn in this attack.
 pub fn Game.is_last_turn(self) -> Bool { @kicks_left() == 1 and @phase is :running | :kicking(_) }
 
+// Whether the attackers are to kick without having run. A run never ends where it began.
+pub fn Game.has_stayed_put(self) -> Bool { @phase == :kicking(@position) }
+
 // The shots that the child with the ball has, as things stand.
 pub fn Game.shots_on_offer(self) -> List<Pass> {
   claim if @phase is :kicking(_) {
@@ -199,7 +203,8 @@ pub fn Game.allows(self, move: Move) -> Bool {
   // This says the same by phase, so that nothing can be done out of turn.
   spec with_ball = @position.holder.team
   claim result == match @phase {
-    :running => move is :run(run) and run.child.team == with_ball and @position.allows(run)
+    :running => move == :stay_put
+      or (move is :run(run) and run.child.team == with_ball and @position.allows(run))
     :kicking(_) => move is :kick(_) | :take_back
     :defending => move == :stand_firm
       or (move is :run(run) and run.child.team != with_ball and @position.allows(run))
@@ -212,6 +217,7 @@ pub fn Game.allows(self, move: Move) -> Bool {
       is_time_to_run = @phase == :running or @phase == :defending
       is_time_to_run and @team_to_move() == run.child.team and @position.allows(run)
     }
+    :stay_put => @phase == :running
     :take_back | :kick(_) => @phase is :kicking(_)
     :stand_firm => @phase == :defending
     :play_on => @phase == :attack_over and not @is_over()
@@ -250,6 +256,7 @@ pub fn Game.play(edit self, move: Move) {
       @phase = if @phase == :running { :kicking(@position) } else { :running }
       @position = @position.after(run)
     }
+    :stay_put => @phase = :kicking(@position)
     :take_back => {
       if @phase is :kicking(before_run) { @position = before_run }
       @phase = :running
@@ -277,6 +284,8 @@ spec fn leads_to(game: Game, move: Move, next: Game) -> Bool {
 
       is_unkicked and next.phase == phase and next.position == game.position.after(run)
     }
+    :stay_put =>
+      is_unkicked and next.phase == :kicking(game.position) and next.position == game.position
     :take_back => is_unkicked and next.phase == :running and game.phase == :kicking(next.position)
     :stand_firm => is_unkicked and next.phase == :running and next.position == game.position
     :kick(direction) => is_same_attack and follows_kick(game, kick(game.position, direction), next)

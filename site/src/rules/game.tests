@@ -31,6 +31,19 @@ test "a run can be taken back until the kick" {
   expect game == sample()
 }
 
+test "staying put moves nobody and uses no kick, and is followed by one kick or by going back" {
+  var game = sample()
+  game.play(:stay_put)
+  expect game.has_stayed_put() and game.position == sample().position and game.kicks_left() == 4
+  run = Move.run(Run { child: :jo, dx: 1, dy: 0 })
+  for move in [run, Move.stay_put, Move.stand_firm] { expect not game.allows(move) }
+  expect played(game, :take_back) == sample() and not played(sample(), run).has_stayed_put()
+
+  game.play(:kick(:down))
+  expect game.position.holder == :gus and game.team_to_move() == :blue and game.kicks_left() == 3
+  expect not game.allows(:stay_put) and not game.allows(:kick(:up))
+}
+
 test "an interception ends the attack, and the other team has the next" {
   var game = sample()
   game.take_turn(:right)

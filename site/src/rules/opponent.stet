@@ -23,7 +23,7 @@ const worth_of_unstoppable = 100
 // The seed chooses among attacking moves that are equally good.
 pub fn choose_move(game: Game, skill: Skill, seed: Int) -> Move {
   claim game.allows(result) or game.is_over()
-  claim result != :take_back
+  claim result != :take_back and result != :stay_put
 
   // Whatever its skill, it defends by the placement that defense.stet makes its claims about.
   claim if game.phase == :defending {
