@@ -20,14 +20,25 @@ pub spec fn is_fair(start: Position) -> Bool {
     }
 }
 
+// Whatever the next kick, the defenders can still keep the one after it from scoring.
+pub spec fn leaves_a_save(position: Position) -> Bool {
+  every direction: Direction {
+    if after_kick(position, direction) is some(next) { has_a_save(next) }
+  }
+}
+
 // How things stand after a run and a kick, if the attackers still have the ball.
 spec fn after_turn(start: Position, run: Run, direction: Direction) -> Position? {
   if run.child.team != start.holder.team or not start.allows(run) { return none }
-  :received(receiver) = kick(start.after(run), direction).ending else return none
-  start.after(run).held_by(receiver)
+  after_kick(start.after(run), direction)
 }
 
-spec fn has_a_save(position: Position) -> Bool {
+spec fn after_kick(position: Position, direction: Direction) -> Position? {
+  :received(receiver) = kick(position, direction).ending else return none
+  position.held_by(receiver)
+}
+
+pub spec fn has_a_save(position: Position) -> Bool {
   is_safe(position) or any run: Run {
     is_defender_run(position, run) and is_safe(position.after(run))
   }
@@ -39,6 +50,14 @@ pub fn is_a_contest(start: Position) -> Bool {
   if can_score(start) { return false }
   received = first_passes(start)
   received.any(next => can_score(next)) and all_have_saves(received)
+}
+
+// A line-up is only drawn to be fair after a run. With none, a teammate may be left standing on the
+// one square where a defender could make the save.
+pub fn is_fair_without_a_run(start: Position) -> Bool {
+  claim result == leaves_a_save(start)
+
+  all_have_saves(passes_from(start))
 }
 
 // Every way that things can stand once a first pass has been received.
@@ -64,23 +83,22 @@ fn first_passes(start: Position) -> List<Position> {
       }
     }
 
-    found.append(passes_after(start, run))
+    found.append(passes_from(start.after(run)))
   }
 
   found
 }
 
-fn passes_after(start: Position, run: Run) -> List<Position> {
-  require run.child.team == start.attackers() and start.allows(run)
+fn passes_from(position: Position) -> List<Position> {
   claim every next in result {
-    any direction: Direction { after_turn(start, run, direction) == next }
+    any direction: Direction { after_kick(position, direction) == next }
   }
 
   claim every direction: Direction {
-    if after_turn(start, run, direction) is some(next) { result.has(next) }
+    if after_kick(position, direction) is some(next) { result.has(next) }
   }
 
-  choices(start.after(run)).filter_map(pass => {
+  choices(position).filter_map(pass => {
     :received(receiver) = pass.ending else return none
     pass.position.held_by(receiver)
   })

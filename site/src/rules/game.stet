@@ -3,6 +3,7 @@ import json { Json }
 import ./card { Card, Result }
 import ./cup { CupNumber, Round, rounds_per_cup, start_of }
 import ./defense { is_safe }
+import ./fairness { is_fair_without_a_run, leaves_a_save }
 import ./field { Direction, Gluing }
 import ./line_up
 import ./pass { Pass, are_linked, is_picked_up, kick, scoring_kicks }
@@ -157,6 +158,14 @@ pub fn Game.kicks_left(self) -> Int { kicks_per_attack - @passes.size }
 // Whether the attackers are to move, and won't have another turn in this attack.
 pub fn Game.is_last_turn(self) -> Bool { @kicks_left() == 1 and @phase is :running | :kicking(_) }
 
+// In a few of a cup's line-ups, staying put in the first turn would force a goal.
+pub fn Game.needs_a_run(self) -> Bool {
+  @phase == :running
+    and @cup is not none
+    and @passes.is_empty()
+    and not is_fair_without_a_run(@position)
+}
+
 // Whether the attackers are to kick without having run. A run never ends where it began.
 pub fn Game.has_stayed_put(self) -> Bool { @phase == :kicking(@position) }
 
@@ -203,8 +212,8 @@ pub fn Game.allows(self, move: Move) -> Bool {
   // This says the same by phase, so that nothing can be done out of turn.
   spec with_ball = @position.holder.team
   claim result == match @phase {
-    :running => move == :stay_put
-      or (move is :run(run) and run.child.team == with_ball and @position.allows(run))
+    :running if move == :stay_put => @cup is none or @passes.size > 0 or leaves_a_save(@position)
+    :running => move is :run(run) and run.child.team == with_ball and @position.allows(run)
     :kicking(_) => move is :kick(_) | :take_back
     :defending => move == :stand_firm
       or (move is :run(run) and run.child.team != with_ball and @position.allows(run))
@@ -217,7 +226,7 @@ pub fn Game.allows(self, move: Move) -> Bool {
       is_time_to_run = @phase == :running or @phase == :defending
       is_time_to_run and @team_to_move() == run.child.team and @position.allows(run)
     }
-    :stay_put => @phase == :running
+    :stay_put => @phase == :running and not @needs_a_run()
     :take_back | :kick(_) => @phase is :kicking(_)
     :stand_firm => @phase == :defending
     :play_on => @phase == :attack_over and not @is_over()

@@ -1,4 +1,5 @@
 import ./helpers { arrange, at, attackers_in_a_cup, cup_after, played, miss }
+import ./pass { choices }
 
 // Fern can score to the left, lose the ball to the right, or pass down to Gus.
 fn sample() -> Game {
@@ -93,4 +94,48 @@ test "a cup's card has each goal's kicks, and no move is allowed once it's won" 
   expect game.card.row(:red) == [:goal(4), :failed, :failed]
     and game.card.row(:blue) == [:goal(2), :goal(3)]
   expect game.result() == :won(:blue) and game.team_to_move() is none and not game.allows(:play_on)
+}
+
+// A slow model, which plays every kick from where everyone stands and after every run.
+fn scores_in_a_turn(position: Position) -> Bool {
+  options = [position] + position.runs(position.attackers()).map(run => position.after(run))
+  options.any(option => choices(option).any(pass => pass.ending == :scored))
+}
+
+fn forces_a_goal_by_staying(start: Position) -> Bool {
+  Direction.all.any(direction => {
+    :received(receiver) = kick(start, direction).ending else return false
+    next = start.held_by(receiver)
+    scores_in_a_turn(next)
+      and next.runs(next.defenders()).all(run => scores_in_a_turn(next.after(run)))
+  })
+}
+
+fn start_of_attack(gluing: Gluing, number: CupNumber, attack: Int) -> Game {
+  played(cup_after(gluing, number, List.filled(attack, miss)).game(), :play_on)
+}
+
+test "a cup's first turn needs a run just if staying put would force a goal" {
+  set_time_limit(120s)
+
+  // Each of these cups has one such round, counted from 0.
+  (gluing, number, round) = each(
+    (Gluing.plain, 22, 0),
+    (Gluing.twisted_ends, 14, 3),
+    (Gluing.twisted_sides, 262, 1),
+    (Gluing.twisted_both, 56, 1),
+  )
+  for attack in 0..8 {
+    game = start_of_attack(gluing, number, attack)
+    expect forces_a_goal_by_staying(game.position) == (attack / 2 == round)
+    expect game.allows(:stay_put) == (attack / 2 != round)
+  }
+}
+
+test "such a line-up allows staying put in a later turn, and in a First to 3" {
+  var game = Game(:plain, cup: 22)
+  expect played(game, :stay_put) == game and Game.starting_at(game.position).allows(:stay_put)
+  game.take_turn(:up)
+  game.play(:stand_firm)
+  expect game.kicks_left() == 3 and game.allows(:stay_put)
 }
