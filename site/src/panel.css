@@ -25,6 +25,7 @@
 
 .controls { display: grid; align-content: start; gap: 0.5rem; min-height: 10.5rem; outline: none }
 .controls button { min-height: 2.8rem; font-weight: 700 }
+.controls small { color: var(--muted-foreground); text-align: center }
 
 .runners { display: grid; grid-auto-flow: column; grid-auto-columns: 1fr; gap: 0.5rem }
 .runners [aria-pressed="true"] { background: var(--ink); color: #fff }

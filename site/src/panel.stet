@@ -55,7 +55,10 @@ view Score(team: Team) {
 
 view Controls() {
   match session.game.phase {
-    :running => <Runners team={session.game.position.attackers()}/>
+    :running => {
+      <Runners team={session.game.position.attackers()}/>
+      <StayPut/>
+    }
     :kicking(_) => {
       <div class="compass">
         for pass in choices(session.game.position) key pass.direction { <KickButton pass={pass}/> }
@@ -65,7 +68,7 @@ view Controls() {
           on.click={session.play(:take_back)}
         >
           <Icon name={icons.undo_2}/>
-          "Undo run"
+          if session.game.has_stayed_put() { "Go back" } else { "Undo run" }
         </button>
       </div>
     }
@@ -100,6 +103,25 @@ view Runners(team: Team) {
       </button>
     }
   </div>
+}
+
+view StayPut() {
+  live needs_a_run = session.game.needs_a_run()
+
+  <button
+    disabled={not session.awaits_person or @needs_a_run}
+    aria-describedby={if @needs_a_run { "why-run" } else { none }}
+    on.click={
+      // A square that was tapped for a run would otherwise become the aim of a kick.
+      pointing.point_at(none)
+      session.play(:stay_put)
+    }
+  >
+    "Stay put"
+  </button>
+  if @needs_a_run {
+    <small id="why-run">"To keep the cup fair, this turn needs a run."</small>
+  }
 }
 
 view KickButton(pass: Pass) {

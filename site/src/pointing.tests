@@ -101,6 +101,19 @@ test "a first tap previews the last kick" {
     == "This kick crosses 1 seam and reaches Jo, which ends the attack. Tap again to do it."
 }
 
+test "a square that was tapped for a run isn't aimed at after staying put" {
+  tab = open_blank_tab()
+  tab.add_touch_screen()
+  tab.set_reduced_motion(true)
+  tab.visit("/")
+  for button in ["Doughnut", "A friend", "Kick off", "Jo"] { tab.tap(button) }
+  tap_square(tab, 10, 3)
+  tab.tap("Stay put")
+  expect heading(tab) == "Reds: kick the ball" and caption(tab) == ""
+  tap_square(tab, 10, 3)
+  expect caption(tab) == "This kick is intercepted by Lina. Tap again to do it."
+}
+
 test "a click on a gold line where it comes back over a seam scores, and so does one on the goal" {
   tab = start_with_friend("Klein bottle")
   give_jo_a_shot(tab)

@@ -161,6 +161,7 @@ test "every kind of move outlasts a reload, however soon it comes" {
   // Each is made after this many moves of `blue_goal`, by a button and then some keys.
   cases: List<(Int, Str, List<Str>, Move)> = [
     (0, "Gus", ["left", "enter"], blue_goal[0]),
+    (0, "Stay put", [], :stay_put),
     (1, "Undo run", [], :take_back),
     (1, "Kick right: cut out", [], :kick(:right)),
     (2, "Play on", [], :play_on),
