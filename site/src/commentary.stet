@@ -50,6 +50,7 @@ pub fn advice(game: Game) -> Text {
   open = game.shots_on_offer().size
   can_score = choices(game.position).any(pass => pass.ending == :scored)
   match game.phase {
+    :running if can_score => "{holder} can score from here. Stay put, and kick along a gold line."
     :running if open > 0 =>
       "{holder} has a shot! First move a teammate, and leave the gold line clear."
     :kicking(_) if can_score => "{holder} can score. Kick along a gold line."

@@ -36,7 +36,10 @@ test "the last turn's forecasts say what playing it does" (gluing: Gluing, seed:
     if goals > 0 { can_score = true }
   }
 
-  expect advice(game).starts_with("{kicker} has a shot!") == can_score
+  stayed = played(game, :stay_put)
+  is_clear = Direction.all.any(direction => played(stayed, :kick(direction)).score(:red) > 0)
+  expect advice(game).starts_with("{kicker} can score from here.") == is_clear
+  expect advice(game).starts_with("{kicker} has a shot!") == (can_score and not is_clear)
 }
 
 fn spelled(count: Int) -> Text {
@@ -85,7 +88,8 @@ fn goals_now(position: Position) -> List<Direction> {
 }
 
 fn goals_after_any_run(position: Position) -> List<Direction> {
-  found = position.runs(:red).flat_map(run => goals_now(position.after(run)))
+  // The run can be left out.
+  found = goals_now(position) + position.runs(:red).flat_map(run => goals_now(position.after(run)))
   Direction.all.filter(direction => found.has(direction))
 }
 
@@ -127,6 +131,8 @@ test "all through an attack, the words and gold lines match a model" (gluing: Gl
     (said, holder) = (advice(game), position.holder.label)
     expect match game.phase {
       :defending => said.starts_with("{holder} has {spelled(open.size)}")
+      :running if not goals_now(position).is_empty() =>
+        said == "{holder} can score from here. Stay put, and kick along a gold line."
       :running => said.starts_with("{holder} has a shot!") == (open.size > 0)
       else => said.starts_with("{holder} can score.") == (open.size > 0)
     }
@@ -138,7 +144,8 @@ test "all through an attack, the words and gold lines match a model" (gluing: Gl
 
     moves = safe_moves(game)
     if moves.is_empty() { break }
-    game.play(moves[rng.below(moves.size)])
+    stays_put = game.phase == :running and rng.below(4) == 0
+    game.play(if stays_put { :stay_put } else { moves[rng.below(moves.size)] })
   }
 }
 

@@ -41,7 +41,9 @@ test "a child with a clear shot can just take it" {
   choose(tab, "Kick left: to Jo")
   expect tab.texts(css(".controls button")) == ["Lina", "Pip", "Ravi", "Stand firm"]
   choose(tab, "Stand firm")
+  expect advice(tab) == "Jo can score from here. Stay put, and kick along a gold line."
   choose(tab, "Stay put")
+  expect advice(tab) == "Jo can score. Kick along a gold line."
   expect_gold_lines(tab, [up_right, down_right])
   choose(tab, "Kick up right: goal!")
   tab.click("Close replay")
