@@ -112,6 +112,7 @@ test "the rules can be read and put away" {
   tab = open_tab("/")
   tab.click("How to play")
   expect tab.has_text(css("dialog"), "You have 4 kicks to score.")
+  expect tab.has_text(css("dialog"), "To leave the run out, choose “Stay put”.")
   expect tab.has_text(css("dialog"), "A cup has 4 rounds.")
   expect tab.has_text(css("dialog"), "the team whose goals took fewer kicks wins")
   tab.click("Got it")

@@ -16,7 +16,7 @@ pub view HowToPlay(on.close) {
       </Rule>
       <Rule title="Move one child.">
         "They run up to {longest_run} steps along the rows and columns. Nobody runs with the ball, "
-        "or stops in the bare box round the goal."
+        "or stops in the bare box round the goal. To leave the run out, choose “Stay put”."
       </Rule>
       <Rule title="Then make one straight kick.">
         "The ball rolls up to {longest_pass} squares in one of eight directions. Between the coats, "
@@ -32,7 +32,8 @@ pub view HowToPlay(on.close) {
       </Rule>
       <Rule title="A cup has {rounds_per_cup} rounds.">
         "In each, both teams attack once from the same line-up. The Reds go first in rounds 1 and 3, "
-        "and the Blues in 2 and 4. The same cup number and gluing always give the same line-ups."
+        "and the Blues in 2 and 4. The same cup number and gluing always give the same line-ups. "
+        "In the few where staying put would force a goal, the first turn needs a run."
       </Rule>
       <Rule title="Most goals wins the cup.">
         "If goals are level, the team whose goals took fewer kicks wins, or else it's a draw. The "

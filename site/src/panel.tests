@@ -34,6 +34,7 @@ fn expect_match_in_view(tab: BrowserTab, screen: (Int, Int), is_cup: Bool) {
     ".compass > :nth-child(8)",
     ".runners > :last-child",
     ".controls > button",
+    ".controls > small",
   ] {
     if tab.count(css(button)) > 0 { expect_in_view(tab, button, screen) }
   }
@@ -68,6 +69,22 @@ test "the field and the buttons show together at each stage of a First to 3" {
 
   tab.resize(screen.0, screen.1)
   expect_match_in_view(tab, screen, false)
+}
+
+test "the buttons show with the field and the card, before and after staying put" {
+  set_time_limit(120s)
+  screen = each(screens)
+
+  // Jo gets a clear shot in cup 4, and cup 22 starts with the note that a run is needed.
+  moves: List<Move> = [:stay_put, :kick(:up), :stand_firm, :stay_put]
+  saved = each(
+    History { gluing: :twisted_ends, skill: none, cup: 4, moves: moves[..3] },
+    History { gluing: :twisted_ends, skill: none, cup: 4, moves },
+    History { gluing: :plain, skill: none, cup: 22 },
+  )
+  tab = open_saved(json.encode(saved))
+  tab.resize(screen.0, screen.1)
+  expect_match_in_view(tab, screen, true)
 }
 
 test "a match starts with its score in view, however far the setup was scrolled" {
