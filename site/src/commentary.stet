@@ -1,6 +1,7 @@
 // What the page says about the match.
 import ./intent { Intent, Mistake }
 import ./rules/card { Result }
+import ./rules/defense { is_safe_from_staying }
 import ./rules/game { Game, Goal }
 import ./rules/pass { Pass, choices, kick, pass_to, scoring_kicks }
 import ./rules/position { Position, Run, longest_run }
@@ -44,6 +45,17 @@ pub fn advice(game: Game) -> Text {
   spec count = real_shots(game.position).size
   claim if game.phase == :defending {
     result.starts_with("{game.position.holder.label} has {shot_count(count)}")
+  }
+
+  // The attackers are told to stay put whenever that would score, and it's then allowed.
+  spec to_stay =
+    "{game.position.holder.label} can score from here. Stay put, and kick along a gold line."
+  claim if game.phase == :running {
+    (result == to_stay) == (game.allows(:stay_put) and not scoring_kicks(game.position).is_empty())
+  }
+
+  proof if game.phase == :running and game.cup is not none and game.passes.is_empty() {
+    is_safe_from_staying(game.position)
   }
 
   holder = game.position.holder.label

@@ -80,17 +80,39 @@ pub proof fn is_not_decoyed(position: Position, save: Run?, run: Run, direction:
   claim kick(defended.after(run), direction).ending != :scored
 }
 
+// Nor can the attackers get past such a save by staying put.
+pub proof fn is_not_beaten_by_staying(position: Position, save: Run?, direction: Direction) {
+  require if save is some(saving_run) { is_defender_run(position, saving_run) }
+  require is_safe(placed(position, save))
+
+  spec defended = placed(position, place_defender(position))
+  claim kick(defended, direction).ending != :scored
+
+  is_safe_from_staying(defended)
+}
+
 pub spec fn is_defender_run(position: Position, run: Run) -> Bool {
   run.child.team == position.defenders() and position.allows(run)
 }
 
-// Whoever runs in the attackers' next turn, no kick then scores.
+// Whoever runs in the attackers' next turn, no kick then scores. Nor does one if nobody runs, as
+// `is_safe_from_staying` shows.
 pub spec fn is_safe(position: Position) -> Bool {
   every run: Run {
     every direction: Direction {
       if run.child.team == position.holder.team and position.allows(run) {
         kick(position.after(run), direction).ending != :scored
       }
+    }
+  }
+}
+
+pub proof fn is_safe_from_staying(position: Position) {
+  require is_safe(position)
+
+  claim every direction: Direction { kick(position, direction).ending != :scored } by {
+    if kick(position, direction).ending == :scored {
+      threats.staying_adds_no_shot(position, direction)
     }
   }
 }

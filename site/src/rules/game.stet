@@ -3,7 +3,7 @@ import json { Json }
 import ./card { Card, Result }
 import ./cup { CupNumber, Round, rounds_per_cup, start_of }
 import ./defense { is_safe }
-import ./fairness { is_fair_without_a_run, leaves_a_save }
+import ./fairness { has_a_save, is_fair, is_fair_without_a_run, leaves_a_save }
 import ./field { Direction, Gluing }
 import ./line_up
 import ./pass { Pass, are_linked, is_picked_up, kick, scoring_kicks }
@@ -102,6 +102,16 @@ pub type Game {
     }
   }
 
+  // However an attack's first turn is played, the defenders can keep its second kick from scoring.
+  claim if @cup is not none {
+    match @phase {
+      :running if @passes.is_empty() => is_fair(@position)
+      :kicking(before_run) if @passes.is_empty() => is_fair(before_run) and leaves_a_save(@position)
+      :defending if @passes.size == 1 => has_a_save(@position)
+      else => true
+    }
+  }
+
 spec fn goals_for(goals: [Goal], team: Team) -> Int {
   goals.count(goal => goal.shot.position.holder.team == team)
 }
@@ -197,6 +207,15 @@ pub proof fn offers_every_shot(game: Game, run: Run, direction: Direction) {
   prove open_shots(game.position).has(Pass { ..shot, position: game.position })
 }
 
+// Nor is one left out that would score after staying put.
+pub proof fn offers_every_standing_shot(game: Game, direction: Direction) {
+  require game.phase is :running | :defending and kick(game.position, direction).ending == :scored
+  claim any shot in game.shots_on_offer() { shot.direction == direction }
+
+  threats.staying_adds_no_shot(game.position, direction)
+  prove threats.real_shots(game.position).has(direction)
+}
+
 pub fn Game.team_to_move(self) -> Team? {
   claim (result is none) == (@phase == :attack_over)
   claim if result is some(team) { (team != @position.holder.team) == (@phase == :defending) }
@@ -265,7 +284,10 @@ pub fn Game.play(edit self, move: Move) {
       @phase = if @phase == :running { :kicking(@position) } else { :running }
       @position = @position.after(run)
     }
-    :stay_put => @phase = :kicking(@position)
+    :stay_put => {
+      proof if @cup is not none and @passes.is_empty() { defense.is_safe_from_staying(@position) }
+      @phase = :kicking(@position)
+    }
     :take_back => {
       if @phase is :kicking(before_run) { @position = before_run }
       @phase = :running
@@ -274,6 +296,27 @@ pub fn Game.play(edit self, move: Move) {
     :stand_firm => @phase = :running
     :play_on => @start_next_attack()
   }
+}
+
+// Staying put costs nothing, can only lead on to a kick, and can be taken back without a trace.
+pub proof fn staying_put_is_free(game: Game, move: Move) {
+  require game.allows(:stay_put)
+
+  spec stayed = after_move(game, :stay_put)
+  claim stayed.position == game.position and stayed.kicks_left() == game.kicks_left()
+  claim stayed.has_stayed_put() and stayed.allows(move) == (move is :kick(_) | :take_back)
+  claim identical(after_move(stayed, :take_back), game)
+}
+
+pub proof fn a_run_is_not_staying_put(game: Game, run: Run) {
+  require game.allows(:run(run))
+  claim not after_move(game, :run(run)).has_stayed_put()
+}
+
+fn after_move(game: Game, move: Move) -> Game {
+  var next = copy game
+  next.play(move)
+  next
 }
 
 // The order of play: what each move that's allowed does, and that it does nothing else.

@@ -3,6 +3,8 @@
 import ./field { Direction, Square }
 import ./pass { Pass, kick, longest_pass, obstacle }
 import ./position { Position, Run }
+import ./room { can_keep_clear, keeps_clear }
+import ./teams { Child }
 
 fn can_be_cleared(position: Position, square: Square) -> Bool {
   claim result == match obstacle(position, square) {
@@ -124,6 +126,53 @@ pub proof fn no_shot_is_missed(position: Position, run: Run, direction: Directio
     only_a_teammate_moves(position, run, pass.last_square())
     prove is_open(position, direction, pass.length)
   }
+}
+
+// A kick that scores with nobody running is a shot too, since a teammate could run out of its way.
+// So what's proved of the shots after every run also covers staying put.
+pub proof fn staying_adds_no_shot(position: Position, direction: Direction) {
+  require kick(position, direction).ending == :scored
+  claim is_real_shot(position, direction)
+
+  spec teammate = match position.holder {
+    :fern => Child.gus
+    :gus | :jo => Child.fern
+    :lina => Child.pip
+    :pip | :ravi => Child.lina
+  }
+
+  can_keep_clear(position, teammate, direction)
+  prove every run: Run {
+    if run.child == teammate and keeps_clear(position, run, direction) {
+      scores_after(position, run, direction)
+    }
+  } by {
+    still_scores(position, run, direction)
+  }
+}
+
+proof fn still_scores(position: Position, run: Run, direction: Direction) {
+  require run.child.team == position.attackers() and keeps_clear(position, run, direction)
+  require kick(position, direction).ending == :scored
+
+  spec moved = position.after(run)
+  claim kick(moved, direction).ending == :scored
+
+  spec pass = kick(position, direction)
+  prove moved.ball() == position.ball()
+  prove every steps in 1..=pass.length {
+    obstacle(moved, position.ahead(direction, steps))
+      == obstacle(position, position.ahead(direction, steps))
+  } by {
+    prove obstacle(position, pass.square_at(steps)) is none | some(:scored)
+    stays_clear(position, run, position.ahead(direction, steps))
+  }
+}
+
+proof fn stays_clear(position: Position, run: Run, square: Square) {
+  require run.child.team == position.attackers() and position.allows(run)
+  require square != position.landing(run) and obstacle(position, square) is none | some(:scored)
+  claim obstacle(position.after(run), square) == obstacle(position, square)
 }
 
 pub proof fn no_shot_without_line(position: Position, direction: Direction) {
