@@ -58,7 +58,6 @@ proof fn ends_differ(gluing: Gluing, from: Square) {
   spec steps = counted(gluing, from)
   claim steps.all_distinct(step => end_of(gluing, from, step))
 
-  prove nearby.all_distinct(step => step)
   stays_distinct(gluing, from, nearby)
   prove every step in nearby { step.dy.abs() <= height / 2 }
   prove every a in steps {
@@ -81,18 +80,17 @@ pub proof fn can_keep_clear(position: Position, child: Child, direction: Directi
   spec (gluing, from) = (position.gluing, position.square_of(child))
   spec line = range_list(1, longest_pass + 1).map(steps => position.ahead(direction, steps))
   spec taken = Child.all.map(other => position.square_of(other)) + line
+
+  // If every counted step ended on a taken square, there would be more steps than squares.
   has_room(gluing, from)
   ends_differ(gluing, from)
   if counted(gluing, from).first_where(step => not taken.has(end_of(gluing, from, step)))
       is some(step) {
     spec run = Run { child, dx: step.dx, dy: step.dy }
     prove every near in nearby { near.dx.abs() + near.dy.abs() <= longest_run }
-    prove position.landing(run) == end_of(gluing, from, step)
     prove every other: Child { taken.has(position.square_of(other)) }
     prove every steps in 1..=longest_pass { line[steps - 1] == position.ahead(direction, steps) }
-    prove every steps in 1..=longest_pass { taken.has(position.ahead(direction, steps)) }
     prove position.allows(run)
-    prove keeps_clear(position, run, direction)
   } else {
     pigeonhole(counted(gluing, from), step => end_of(gluing, from, step), taken)
   }
