@@ -34,8 +34,8 @@ leaves the match exactly as it was. If a kick would score with nobody running, t
 The page always attacks with a run.
 
 A child *has a shot* if, with the ball, they could score with that kick after one allowed run by a
-teammate. Only those are gold or counted, for either team. A *decoy* is a line to the goal that has both
-teammates in its way, so it isn't a shot.
+teammate. That includes every kick that would score with nobody running. Only those are gold or counted,
+for either team. A *decoy* is a line to the goal that has both teammates in its way, so it isn't a shot.
 
 Once an attacker's run is pointed at or made, the shots of the child with the ball are the kicks that
 would then score. Pointing counts those, and just they are gold. If there are none, any pass to the runner
@@ -118,25 +118,35 @@ and "The cup". Those are only tested.
 **The opponent checks wrapped shots as thoroughly as direct ones.**
 - Proved: its list of shots has every kick that could score in the next turn, whichever attacker runs
   first and however many seams the ball crosses (threats.stet). The list can also have decoys.
+- Proved: staying put adds no shot, since a teammate could always run clear of the kick (room.stet,
+  threats.stet). So a placement that stops every run and kick also stops a kick with no run.
 - Proved: if any placement would keep the next turn from scoring, the one that it chooses does. No
   placement that's as safe leaves a shorter list, decoys included (defense.stet).
 - Proved: it chooses that placement at every skill (opponent.stet), and plays no move but the one that
   it chose (session.stet). That last proof relies on Stet's experimental model of a page.
-- Proved: until the match is won, the move that it chooses is allowed. If some run and kick would
-  score in this turn, it scores. If it counts a position as unstoppable, every placement leaves a shot
-  that a run can make good (opponent.stet).
+- Proved: until the match is won, the move that it chooses is allowed, and it never stays put. If some run
+  and kick would score in this turn, it scores. If it counts a position as unstoppable, every placement
+  leaves a shot that a run can make good (opponent.stet).
 - Only tested: that it takes its turn and is given the match as it stands, and its other choices in
   attack. How it breaks the remaining ties between placements is a rule of thumb.
 
 **The teams take turns, and a goal is the kicker's.**
-- Proved: an attacker runs and then there's one kick. If an attacker gets it and a kick is left, the
-  defenders place one child or stand firm. Nothing is allowed out of turn, a move that isn't allowed
-  changes nothing, and undoing a run puts everyone back (game.stet).
+- Proved: the attackers make one run or stay put, and then there's one kick. If an attacker gets it and a
+  kick is left, the defenders place one child or stand firm. Nothing is allowed out of turn, a move that
+  isn't allowed changes nothing, and undoing a run puts everyone back (game.stet).
 - Proved: an attack has at most four kicks. In a First to 3 the teams attack by turns, with the Reds
   first. A cup goes Reds, Blues, Blues, Reds, twice over at most.
 - Proved: a goal is counted just when a kick scores, and for the kicker's team. In a First to 3, the
   first team with three wins, and no move is allowed after that.
 - Only tested: that no line-up of a First to 3 gives a shot at once, the scoreboard, and saving.
+
+**Staying put moves nobody and uses no kick, and "Go back" leaves the match exactly as it was.**
+- Proved: both of those, and that only a kick or going back can follow (game.stet).
+- Proved: it's allowed whenever the attackers are to move a child, except in the first turn of a cup's
+  attack if some kick would then leave the defenders no save (game.stet, fairness.stet).
+- Proved: when a child is to be moved, the advice is to stay put just if that's allowed and a kick would
+  then score (commentary.stet).
+- Only tested: the buttons, their labels and the note, and that both moves outlast a reload.
 
 **A cup is fair.**
 - Proved: each attack starts from the line-up that the cup's number and gluing draw for its round, and no
@@ -145,8 +155,10 @@ and "The cup". Those are only tested.
   (8, 3). It's fair for both teams, and no other round of that cup has it (cup.stet).
 - Proved: a line-up is passed as fair just if it meets the three conditions (fairness.stet). Line-ups are
   drawn until one passes, so that's checked on every call.
-- Only tested: that one is always found, and that they vary widely. The tests draw cups 1 to 100 under
-  each gluing, and all 9999 were drawn once by hand.
+- Proved: however an attack's first turn is played, with a run or without, its kick doesn't score, and the
+  defenders can then keep the second from scoring (game.stet).
+- Only tested: that a fair line-up is always found, and that they vary widely. The tests draw cups 1 to 100
+  under each gluing. All 9999 were drawn by hand, which is how the 198 that need a run were counted.
 - Only tested: reading the number that's typed.
 
 **A cup is never won while the other team could still draw or win, and stops once its result is certain.**
@@ -168,12 +180,13 @@ and "The cup". Those are only tested.
 - Proved: a kick is a shot just if some allowed run by a teammate would let it score. Each has one line,
   which goes that kick's way, and ends in the goal just where the ball would stop (threats.stet).
 - Proved: those lines are the ones that are chosen for the defenders, with or without a run pointed
-  at, and for the attackers until they point at a run or make one (game.stet, chalk.stet).
+  at, and for the attackers until they point at a run, make one or stay put. After either move, they're
+  the kicks that would score (game.stet, chalk.stet).
 - Proved: the defenders' advice, a defender's preview, and the shots that a runner "would have" all
   give that number (commentary.stet).
 - Proved: the shots that are chosen for an attacker's run are the kicks that would then score. If there
   are none, they're the runner's, so long as a pass reaches them and there's a kick to spare (chalk.stet).
-- Only tested: the attackers' advice, and how a number is put into words.
+- Only tested: the rest of the attackers' advice, and how a number is put into words.
 
 **The last count in a run's words is the number of solid gold lines. With no count, there are none.**
 - Proved: that holds of the lines that are chosen, for every allowed run by either team (chalk.stet).
