@@ -89,21 +89,26 @@ The ticket left some things open, which were decided like this:
 
 ## The rules that it keeps
 
-The claims are in site/src, mostly in rules/. Each is about calls that return, and only a kick is
-proved not to panic. No claim says what a view draws. They take as given the field's size, the squares of
-the goal and the box, the tables of directions, gluings and teams, and the numbers under "How to play"
-and "The cup". Those are only tested.
+The proofs are in site/src, mostly in rules/. They're about the rules of play, and which lines and words
+are chosen to show. These gaps apply to every rule below:
+
+- It's only tested that a click or a button makes the move that it stands for and no other, that the screen
+  shows what was chosen, and that a reload brings back the same match.
+- The field's size, the squares of the goal and the box, the tables of directions, gluings and teams, and
+  the numbers under "How to play" and "The cup" are taken as given, and only tested.
+- A proof says that an answer is right, if one comes. Only a kick is proved never to hang or stop with an
+  error.
 
 **Every child has one true square.**
 - Proved: each child has one square, which nobody shares and which is outside the box. A run moves
   only the runner. It's allowed just if they don't have the ball, it's short enough, and it ends on a
   free square outside the box (position.stet).
 - Proved: each square appears exactly once in each copy of the field (field.stet).
-- Proved: whichever copy is pointed at, a child who's picked is on its true square, and a run ends
-  there. No run that's allowed is refused (intent.stet).
+- Proved: pointing at any copy of a square can only pick the child on that square, or run to that square.
+  Once a child is picked, no run that's allowed is refused (intent.stet).
 - Only tested: that all eight copies, and the further ones in a replay, are drawn with the right flips
   under each gluing, and that a replay shows each child on just one square of a field. So are finding
-  the square under the pointer, and aiming a kick.
+  the square under the pointer, that clicking a child does pick them, and aiming a kick.
 
 **A pass crosses each seam by the chosen gluing, and stops at the first interception.**
 - Proved: a straight line over the copies visits the same squares as a ball that's moved a square at
@@ -118,17 +123,18 @@ and "The cup". Those are only tested.
 **The opponent checks wrapped shots as thoroughly as direct ones.**
 - Proved: its list of shots has every kick that could score in the next turn, whichever attacker runs
   first and however many seams the ball crosses (threats.stet). The list can also have decoys.
-- Proved: staying put adds no shot, since a teammate could always run clear of the kick (room.stet,
-  threats.stet). So a placement that stops every run and kick also stops a kick with no run.
-- Proved: if any placement would keep the next turn from scoring, the one that it chooses does. No
-  placement that's as safe leaves a shorter list, decoys included (defense.stet).
+- Proved: the list also has every kick that would score after staying put (room.stet, threats.stet).
+- Proved: if any placement would keep the next turn from scoring, the one that it chooses does, whether
+  the attackers run or stay put. No placement that's as safe leaves a shorter list, decoys included
+  (defense.stet). That says nothing of the turns after the next.
 - Proved: it chooses that placement at every skill (opponent.stet), and plays no move but the one that
   it chose (session.stet). That last proof relies on Stet's experimental model of a page.
-- Proved: until the match is won, the move that it chooses is allowed, and it never stays put. If some run
-  and kick would score in this turn, it scores. If it counts a position as unstoppable, every placement
-  leaves a shot that a run can make good (opponent.stet).
+- Proved: until the match is over, the move that it chooses is allowed, and it never stays put. If some run
+  and kick would score in this turn, it scores. When the Hard page judges that no defender can stop the
+  next turn from scoring, it's right (opponent.stet).
 - Only tested: that it takes its turn and is given the match as it stands, and its other choices in
-  attack. How it breaks the remaining ties between placements is a rule of thumb.
+  attack, including that the Hard page finds a pass that forces a goal. How it breaks the remaining ties
+  between placements is a rule of thumb.
 
 **The teams take turns, and a goal is the kicker's.**
 - Proved: the attackers make one run or stay put, and then there's one kick. If an attacker gets it and a
@@ -138,7 +144,7 @@ and "The cup". Those are only tested.
   first. A cup goes Reds, Blues, Blues, Reds, twice over at most.
 - Proved: a goal is counted just when a kick scores, and for the kicker's team. In a First to 3, the
   first team with three wins, and no move is allowed after that.
-- Only tested: that no line-up of a First to 3 gives a shot at once, the scoreboard, and saving.
+- Only tested: that no line-up of a First to 3 gives a shot at once.
 
 **Staying put moves nobody and uses no kick, and "Go back" leaves the match exactly as it was.**
 - Proved: both of those, and that only a kick or going back can follow (game.stet).
@@ -146,19 +152,19 @@ and "The cup". Those are only tested.
   attack if some kick would then leave the defenders no save (game.stet, fairness.stet).
 - Proved: when a child is to be moved, the advice is to stay put just if that's allowed and a kick would
   then score (commentary.stet).
-- Only tested: the buttons, their labels and the note, and that both moves outlast a reload.
 
 **A cup is fair.**
 - Proved: each attack starts from the line-up that the cup's number and gluing draw for its round, and no
   move changes the number (game.stet).
 - Proved: both attacks of a round have the same line-up, with places swapped and defenders on (4, 3) and
   (8, 3). It's fair for both teams, and no other round of that cup has it (cup.stet).
-- Proved: a line-up is passed as fair just if it meets the three conditions (fairness.stet). Line-ups are
-  drawn until one passes, so that's checked on every call.
+- Proved: the check for fairness passes just the line-ups that meet the three conditions under "The cup"
+  (fairness.stet). It's run each time an attack starts, and line-ups are drawn until one passes.
 - Proved: however an attack's first turn is played, with a run or without, its kick doesn't score, and the
   defenders can then keep the second from scoring (game.stet).
 - Only tested: that a fair line-up is always found, and that they vary widely. The tests draw cups 1 to 100
-  under each gluing. All 9999 were drawn by hand, which is how the 198 that need a run were counted.
+  under each gluing. All 9999 were drawn outside the tests, which is how the 198 line-ups that need a run
+  were counted.
 - Only tested: reading the number that's typed.
 
 **A cup is never won while the other team could still draw or win, and stops once its result is certain.**
@@ -168,6 +174,8 @@ and "The cup". Those are only tested.
   just if every way of filling it in gives that same result (card.stet).
 - Proved: "Play on" is allowed after an attack just if the card has no result. Once it has one, no move
   is allowed (game.stet).
+- So a cup only stops between attacks. An attack that has begun is played out, even once it can't change
+  the result.
 - Only tested: the heading, drawing the card, its words for a screen reader, and that it fits on a phone.
 
 **Each goal replays unrolled into straight lines.**
@@ -179,26 +187,28 @@ and "The cup". Those are only tested.
 **The shots that are shown and counted are just those that can be taken.**
 - Proved: a kick is a shot just if some allowed run by a teammate would let it score. Each has one line,
   which goes that kick's way, and ends in the goal just where the ball would stop (threats.stet).
-- Proved: those lines are the ones that are chosen for the defenders, with or without a run pointed
-  at, and for the attackers until they point at a run, make one or stay put. After either move, they're
-  the kicks that would score (game.stet, chalk.stet).
+- Proved: while no move is pointed at, the solid gold lines are the shots of the child with the ball. Once
+  the attackers have run or stayed put, they're the kicks that would score (game.stet, chalk.stet).
+- Proved: pointing at a defender's run shows the shots that it would leave. Pointing at an attacker's shows
+  the kicks that would then score. If there are none, it shows the runner's shots, so long as a pass
+  reaches them and there's a kick to spare (chalk.stet).
 - Proved: the defenders' advice, a defender's preview, and the shots that a runner "would have" all
-  give that number (commentary.stet).
-- Proved: the shots that are chosen for an attacker's run are the kicks that would then score. If there
-  are none, they're the runner's, so long as a pass reaches them and there's a kick to spare (chalk.stet).
+  give the right number of shots (commentary.stet).
+- Only tested: the line and the words for a kick that's pointed at. That kick is then the only solid line,
+  and any other shot is just a dotted gold lane.
 - Only tested: the rest of the attackers' advice, and how a number is put into words.
 
 **The last count in a run's words is the number of solid gold lines. With no count, there are none.**
-- Proved: that holds of the lines that are chosen, for every allowed run by either team (chalk.stet).
+- Proved: that holds for every allowed run by either team (chalk.stet).
 - Proved: if the child with the ball has a shot, and an attacker's run would leave no kick that scores,
   the words begin by saying so (commentary.stet).
 - Only tested: the rest of the wording, and that it fits on a phone.
 
 **A preview never offers a shot that the attack has no kick left to take.**
-- Proved: in the attackers' last turn, each shot that's chosen for a solid gold line is one that the
-  child with the ball can score in that turn. While a run is pointed at, they're exactly the kicks
-  that would then score (chalk.stet).
-- Only tested: the words for a kick, the dotted lanes, and which dots are big.
+- Proved: in the attackers' last turn, each solid gold line is a shot that the child with the ball can
+  score in that turn. While a run is pointed at, they're exactly the kicks that would then score
+  (chalk.stet).
+- Only tested: the dotted lanes, and which dots are big.
 
 **Every lane's end is marked somewhere on the fields that are drawn.**
 - Proved: the place for a lane's mark is its end, if that's on one of the nine fields, and otherwise
@@ -207,8 +217,8 @@ and "The cup". Those are only tested.
 - Only tested: that no child hides a cross. On a child's square, it's on a dark disc by their foot.
 
 All else that's drawn or said is only tested. Some things are checked as the page runs, and would
-panic if they failed, such as that a line-up puts everyone where they may stand, that a run that's
-previewed is allowed, and that the page has some run to make. `stet review --guards` lists them all.
+stop with an error if they failed, such as that a line-up puts everyone where they may stand, that a run
+that's previewed is allowed, and that the page has some run to make. `stet review --guards` lists them all.
 
 ## The code
 
