@@ -1,12 +1,12 @@
 import json
-import test_tabs { BrowserTab, css, open_blank_tab, wait }
+import test_tabs { css, open_blank_tab, wait }
 import ./commentary { forecast }
 import ./rules/game { Move }
 import ./rules/history { History }
 import ./rules/position { Run }
 import ./steps {
   advice, caption, click_square, give_jo_a_shot, heading, open_saved, pixels, stands_on,
-  start_with_friend, take_spare_turns,
+  start_with_friend, take_spare_turns, tap_square,
 }
 
 with test_tabs
@@ -20,13 +20,6 @@ test "a turn can be played with the keys, whose cursor crosses a twisted seam" {
   tab.press("space")
   wait(2s)
   expect heading(tab) == "Blues: place a defender" and tab.count(css(".landing")) == 0
-}
-
-fn tap_square(tab: BrowserTab, x: Int, y: Int) {
-  (left, top) = pixels(tab, x, y)
-  tab.finger_down(css(".frame"), left, top)
-  tab.finger_up()
-  wait(2s)
 }
 
 test "on a phone, one tap shows a move and a second makes it" {

@@ -1,5 +1,7 @@
 // The steps that page tests share.
 import test_tabs { BrowserTab, css, open_tab, wait }
+import ./drawing/plane { Spot, middle_of }
+import ./rules/field { Point }
 import ./rules/position { Position }
 import ./rules/teams { Child }
 
@@ -33,22 +35,37 @@ pub fn open_saved(text: Str) -> BrowserTab {
 // The middle of a square, in the frame's pixels. A square outside 0..11 and 0..7 is in one of the
 // copies.
 pub fn pixels(tab: BrowserTab, x: Int, y: Int) -> (F64, F64) {
-  plane = tab.bounding_box(css(".plane"))
-  size = plane.width / 33.0
-  (plane.x + (F64(x) + 11.5) * size, plane.y + (F64(y) + 7.5) * size)
+  pixels_of(tab, middle_of(Point { x, y }))
 }
 
-pub fn hover_square(tab: BrowserTab, x: Int, y: Int) {
-  (left, top) = pixels(tab, x, y)
+fn pixels_of(tab: BrowserTab, spot: Spot) -> (F64, F64) {
+  box = tab.bounding_box(css(".plane"))
+  size = box.width / 33.0
+  (box.x + (spot.x + 11.0) * size, box.y + (spot.y + 7.0) * size)
+}
+
+pub fn hover_spot(tab: BrowserTab, spot: Spot) {
+  (left, top) = pixels_of(tab, spot)
   tab.point_at(css(".frame"), left, top)
 }
 
-pub fn click_square(tab: BrowserTab, x: Int, y: Int) {
-  hover_square(tab, x, y)
+pub fn click_spot(tab: BrowserTab, spot: Spot) {
+  hover_spot(tab, spot)
   tab.pointer_down()
   tab.pointer_up()
   wait(2s)
 }
+
+pub fn tap_spot(tab: BrowserTab, spot: Spot) {
+  (left, top) = pixels_of(tab, spot)
+  tab.finger_down(css(".frame"), left, top)
+  tab.finger_up()
+  wait(2s)
+}
+
+pub fn hover_square(tab: BrowserTab, x: Int, y: Int) { hover_spot(tab, middle_of(Point { x, y })) }
+pub fn click_square(tab: BrowserTab, x: Int, y: Int) { click_spot(tab, middle_of(Point { x, y })) }
+pub fn tap_square(tab: BrowserTab, x: Int, y: Int) { tap_spot(tab, middle_of(Point { x, y })) }
 
 pub fn run_to(tab: BrowserTab, child: Str, x: Int, y: Int) {
   tab.click(child)

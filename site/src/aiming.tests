@@ -1,0 +1,62 @@
+// Aiming a kick by the mouse, a finger and the keys.
+import json
+import test_tabs { BrowserTab, open_blank_tab }
+import ./drawing/plane { Spot }
+import ./rules/game { Move }
+import ./rules/history { History }
+import ./rules/position { Run }
+import ./steps { caption, choose, click_spot, heading, hover_spot, hover_square, tap_spot }
+
+with test_tabs
+
+// On the Doughnut, Jo takes a pass on (10, 3) and the Blues stand firm. She has two shots, and a
+// pass right to Fern.
+const jos_chance: List<Move> = [:run(Run { child: :jo, dx: 1, dy: 2 }), :kick(:left), :stand_firm]
+
+const goal_words = "This kick crosses 2 seams and goes between the coats."
+
+fn open_match(saved: History, is_phone: Bool = false) -> BrowserTab {
+  tab = open_blank_tab()
+  if is_phone { tab.add_touch_screen() }
+  if is_phone { tab.resize(360, 740) } else { tab.resize(1280, 800) }
+  tab.set_reduced_motion(true)
+  tab.store(:tab, "match", json.encode(saved))
+  tab.visit("/")
+  tab
+}
+
+fn jo_stays_put(is_phone: Bool = false) -> BrowserTab {
+  tab = open_match(History { gluing: :plain, skill: none, moves: jos_chance }, is_phone)
+  if is_phone { tab.tap("Stay put") } else { choose(tab, "Stay put") }
+  tab
+}
+
+// These are a fifth of a square to either side of a corner that each of Jo's shots passes.
+const beside_corners = [
+  Spot { x: 5.141, y: 1.859 },
+  Spot { x: 4.859, y: 2.141 },
+  Spot { x: 5.141, y: 5.141 },
+  Spot { x: 4.859, y: 4.859 },
+]
+
+test "a click just off a gold line, where it passes a corner, scores" {
+  set_time_limit(120s)
+  spot = each(beside_corners)
+  tab = jo_stays_put()
+  hover_square(tab, 5, 1)
+  expect caption(tab) == "This kick is intercepted by Pip."
+  hover_spot(tab, spot)
+  expect caption(tab) == goal_words
+  click_spot(tab, spot)
+  expect heading(tab) == "Jo scores!"
+}
+
+test "two taps just off a gold line, where it passes a corner, score" {
+  set_time_limit(120s)
+  spot = each(beside_corners)
+  tab = jo_stays_put(is_phone: true)
+  tap_spot(tab, spot)
+  expect caption(tab) == "{goal_words} Tap again to do it."
+  tap_spot(tab, spot)
+  expect heading(tab) == "Jo scores!"
+}
