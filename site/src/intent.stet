@@ -1,4 +1,5 @@
 // What someone means by pointing at a place. A copy of a square is as good as the square itself.
+import ./drawing/plane { Spot }
 import ./rules/field { Direction, Point, Square }
 import ./rules/game { Game }
 import ./rules/goal
@@ -72,6 +73,9 @@ pub fn shortest_runs(position: Position, child: Child) -> List<Run> {
 
   runs.values()
 }
+
+// The square, or the copy of one, that a place stands for.
+pub fn point_meant(game: Game, spot: Spot) -> Point { spot.point() }
 
 // Pointing at a teammate, the goal or a gold line finds a pass that gets there, whichever way round
 // it goes. Pointing anywhere else kicks toward that place.

@@ -1,14 +1,18 @@
 // What the person is pointing at, and which child they've picked.
-import ./intent { Intent, intent_at }
+import ./drawing/plane { Spot, middle_of }
+import ./intent { Intent, intent_at, point_meant }
 import ./rules/field { Direction, Point }
 import ./rules/teams { Child }
 import ./session
 
-pub var pointer: Point? = none
+// This is the exact place, since what it stands for can change while a mouse is still.
+pub var pointer: Spot? = none
 pub var picked: Child? = none
 
+pub live aimed: Point? = @pointer.map(spot => point_meant(session.game, spot))
+
 // What a click would do now.
-pub live preview: Intent? = if @pointer is some(point) { meaning_of(point) } else { none }
+pub live preview: Intent? = if @aimed is some(point) { meaning_of(point) } else { none }
 
 fn meaning_of(point: Point) -> Intent? {
   if session.awaits_person { intent_at(session.game, @picked, point) } else { none }
@@ -21,13 +25,13 @@ task forget_pick {
   @picked = none
 }
 
-pub fn point_at(point: Point?) { @pointer = point }
+pub fn point_at(spot: Spot?) { @pointer = spot }
 
 // The arrow keys start from the picked child or the ball, and cross the seams as a child would.
 pub fn nudge(direction: Direction) {
   position = session.game.position
-  from = @pointer else position.square_of(@picked else position.holder).point()
-  @pointer = position.gluing.along(position.gluing.fold(from), direction, 1).point()
+  from = @aimed else position.square_of(@picked else position.holder).point()
+  @pointer = middle_of(position.gluing.along(position.gluing.fold(from), direction, 1).point())
 }
 
 pub fn pick(child: Child) {
@@ -35,9 +39,9 @@ pub fn pick(child: Child) {
   @pointer = none
 }
 
-pub fn click(point: Point) {
-  @pointer = point
-  match meaning_of(point) else return {
+pub fn click(spot: Spot) {
+  @pointer = spot
+  match @preview else return {
     :pick(child) => @picked = child
     :run(run) => session.play(:run(run))
     :kick(direction) => session.play(:kick(direction))
@@ -46,13 +50,13 @@ pub fn click(point: Point) {
 }
 
 // A finger can't hover, so its first tap shows a move and its second makes it.
-pub fn tap(point: Point) {
-  meaning = meaning_of(point) else return
+pub fn tap(spot: Spot) {
+  meaning = meaning_of(point_meant(session.game, spot)) else return
   is_confirmed = meaning == @preview and meaning is not :mistake(_)
   if meaning is :pick(_) or is_confirmed {
-    click(point)
+    click(spot)
     @pointer = none
   } else {
-    @pointer = point
+    @pointer = spot
   }
 }

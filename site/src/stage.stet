@@ -7,7 +7,7 @@ import ./drawing/plane { Spot }
 import ./drawing/trails { Trail }
 import ./motion { Motion, ball_spot, child_spot }
 import ./pointing
-import ./rules/field { Point, height, width }
+import ./rules/field { height, width }
 import ./rules/game { Game }
 import ./rules/pass { kick }
 import ./rules/teams { Child }
@@ -18,7 +18,7 @@ pub view MatchStage() {
   var is_touch = false
 
   // A click's own place is rounded to a pixel, which may not be in the square that was previewed.
-  var released_on: Point? = none
+  var released_on: Spot? = none
 
   // The pointer may have moved while a replay was showing in the field's place.
   task forget_pointer { pointing.point_at(none) }
@@ -36,18 +36,18 @@ pub view MatchStage() {
       style.cursor={
         if pointing.preview is none | some(:mistake(_)) { "default" } else { "pointer" }
       }
-      on.pointermove={if not event.touch { pointing.point_at(point_under(event)) }}
+      on.pointermove={if not event.touch { pointing.point_at(spot_under(event)) }}
       on.pointerleave={if not event.touch { pointing.point_at(none) }}
       on.pointerup={
         @is_touch = event.touch
-        @released_on = point_under(event)
+        @released_on = spot_under(event)
       }
       on.click={
-        point = @released_on.take() else point_under(event)
+        spot = @released_on.take() else spot_under(event)
         if @is_touch {
-          pointing.tap(point)
+          pointing.tap(spot)
         } else if event.click_count <= 1 {
-          pointing.click(point)
+          pointing.click(spot)
         }
       }
     >
@@ -71,8 +71,8 @@ fn press_key(event: KeyEvent) {
     "ArrowDown" => pointing.nudge(:down)
     "ArrowLeft" => pointing.nudge(:left)
     "ArrowRight" => pointing.nudge(:right)
-    "Enter" | " " => if not event.repeat and pointing.pointer is some(point) {
-      pointing.click(point)
+    "Enter" | " " => if not event.repeat and pointing.pointer is some(spot) {
+      pointing.click(spot)
     }
     else => return
   }
@@ -80,10 +80,10 @@ fn press_key(event: KeyEvent) {
   event.prevent_default()
 }
 
-fn point_under(event: PointerEvent) -> Point {
+fn spot_under(event: PointerEvent) -> Spot {
   x = (3.0 * event.x / event.width - 1.0) * F64(width)
   y = (3.0 * event.y / event.height - 1.0) * F64(height)
-  Spot { x, y }.point()
+  Spot { x, y }
 }
 
 view Scene(game: Game) {
@@ -122,7 +122,7 @@ view Lines(game: Game) {
 }
 
 view KeyCursor() {
-  if session.awaits_person and pointing.pointer is some(point) {
+  if session.awaits_person and pointing.aimed is some(point) {
     <rect class="key-cursor" x={point.x} y={point.y} width="1" height="1" rx="0.15"/>
   }
 }
