@@ -24,10 +24,18 @@ An attack has four kicks. When it ends, everyone lines up again to attack the sa
 3", the teams attack by turns, and the first to three goals wins. The other kind of match is a cup.
 
 Click a child, then a square, and then a teammate, a gold line or the goal. Any copy of those will do.
-A click anywhere else kicks toward that place, as does one on the eight squares round the ball.
 Pointing shows what a move would lead to. On a touch screen, one tap shows it and a second makes it. On
-the field, the arrow keys point and Enter chooses. A match outlasts a reload, even in the middle of a
-move, but not the closing of its tab.
+the field, the arrow keys point and Enter chooses.
+
+When aiming a kick:
+
+- A click anywhere else kicks toward that place, as does one on the eight squares round the ball.
+- A place within a third of a square of a gold line, or of any copy of it, means the same as the nearest
+  square that the shot rolls over. That leaves out the ball's square and its copies.
+- The goal is the three squares between the coats. A coat isn't the goal, so a click on one kicks toward it.
+- A second tap anywhere that means the same kick makes it.
+
+A match outlasts a reload, even in the middle of a move, but not the closing of its tab.
 
 "Stay put" moves nobody and uses no kick, and the turn still ends with one kick. Until then, "Go back"
 leaves the match exactly as it was. If a kick would score with nobody running, the advice is to stay put.

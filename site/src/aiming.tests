@@ -20,6 +20,7 @@ fn open_match(saved: History, is_phone: Bool = false) -> BrowserTab {
   if is_phone { tab.add_touch_screen() }
   if is_phone { tab.resize(360, 740) } else { tab.resize(1280, 800) }
   tab.set_reduced_motion(true)
+  tab.set_frame_rate(4)
   tab.store(:tab, "match", json.encode(saved))
   tab.visit("/")
   tab

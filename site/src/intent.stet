@@ -1,11 +1,20 @@
 // What someone means by pointing at a place. A copy of a square is as good as the square itself.
-import ./drawing/plane { Spot }
-import ./rules/field { Direction, Point, Square }
+import ./drawing/plane { Spot, fold_from, fold_spot, middle_of, tiles_between }
+import ./rules/field { Direction, Point, Square, height, width }
 import ./rules/game { Game }
 import ./rules/goal
-import ./rules/pass { Pass, choices }
+import ./rules/pass { Pass, choices, longest_pass, scoring_kicks }
 import ./rules/position { Position, Run }
 import ./rules/teams { Child }
+
+// A place this near a gold line, in squares, counts as on it.
+const line_reach = 1.0 / 3.0
+
+// These are all the fields that a kick can get to.
+const tiles_in_range = tiles_between(
+  Point { x: -longest_pass, y: -longest_pass }.tile(),
+  Point { x: width - 1 + longest_pass, y: height - 1 + longest_pass }.tile(),
+)
 
 pub type Mistake = has_ball(Child) | wrong_team(Child) | nobody_picked | in_box | too_far(Child)
 pub type Intent = pick(Child) | run(Run) | kick(Direction) | mistake(Mistake)
@@ -74,8 +83,33 @@ pub fn shortest_runs(position: Position, child: Child) -> List<Run> {
   runs.values()
 }
 
-// The square, or the copy of one, that a place stands for.
-pub fn point_meant(game: Game, spot: Spot) -> Point { spot.point() }
+// The square, or the copy of one, that a place stands for. A diagonal gold line brushes the corners
+// of squares that its shot doesn't roll over, so a place by it goes to the nearest one that it
+// does.
+pub fn point_meant(game: Game, spot: Spot) -> Point {
+  (position, own) = (game.position, spot.point())
+  if game.phase is not :kicking(_) or position.gluing.fold(own) == position.ball() { return own }
+
+  shots = scoring_kicks(position).filter(shot => is_by_line(shot, spot))
+  around = [own] + Direction.all.map(direction => own.toward(direction, 1))
+  on_line = around.filter(point => shots.any(shot => rolls_over(shot, position.gluing.fold(point))))
+  on_line.min_by(point => spot.distance_to(middle_of(point))) else own
+}
+
+// Any copy of the line will do, so it's laid over the true field from each field that it may cross.
+fn is_by_line(shot: Pass, spot: Spot) -> Bool {
+  gluing = shot.position.gluing
+  (start, end) = (middle_of(shot.point_at(0)), middle_of(shot.point_at(shot.length)))
+  here = fold_spot(gluing, spot)
+  tiles_in_range.any(tile => {
+    (from, to) = (fold_from(gluing, tile, start), fold_from(gluing, tile, end))
+    here.distance_to_line(from, to) <= line_reach
+  })
+}
+
+fn rolls_over(pass: Pass, square: Square) -> Bool {
+  any steps in 1..=pass.length { pass.square_at(steps) == square }
+}
 
 // Pointing at a teammate, the goal or a gold line finds a pass that gets there, whichever way round
 // it goes. Pointing anywhere else kicks toward that place.
@@ -101,8 +135,7 @@ fn is_lined_up(pass: Pass, point: Point) -> Bool {
 fn is_target_of(pass: Pass, square: Square) -> Bool {
   match pass.ending {
     :received(_) => pass.last_square() == square
-    :scored => goal.is_between_coats(square)
-      or any steps in 1..pass.length { pass.square_at(steps) == square }
+    :scored => goal.is_between_coats(square) or rolls_over(pass, square)
     :intercepted(_) | :hit_coat | :ran_out => false
   }
 }

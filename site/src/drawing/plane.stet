@@ -11,6 +11,15 @@ pub fn Spot.toward(self, to: Spot, fraction: F64) -> Spot { self + (to - self) *
 pub fn Spot.coordinates(self) -> Text { "{@x.to_fixed(2)} {@y.to_fixed(2)}" }
 pub fn Spot.translation(self) -> Text { "translate({@coordinates()})" }
 
+pub fn Spot.distance_to(self, to: Spot) -> F64 { (to.x - @x).hypot(to.y - @y) }
+
+// The line stops at both of its ends.
+pub fn Spot.distance_to_line(self, from: Spot, to: Spot) -> F64 {
+  (line, offset) = (to - from, self - from)
+  fraction = (offset.x * line.x + offset.y * line.y) / (line.x * line.x + line.y * line.y)
+  @distance_to(from.toward(to, fraction.clamp(0.0, 1.0)))
+}
+
 fn whole(number: F64) -> Int {
   number.floor().to_int() else panic("a spot is off the plane")
 }
