@@ -1,11 +1,14 @@
 // Aiming a kick by the mouse, a finger and the keys.
 import json
-import test_tabs { BrowserTab, open_blank_tab }
+import test_tabs { BrowserTab, css, open_blank_tab, wait }
 import ./drawing/plane { Spot }
 import ./rules/game { Move }
 import ./rules/history { History }
 import ./rules/position { Run }
-import ./steps { caption, choose, click_spot, heading, hover_spot, hover_square, tap_spot }
+import ./steps {
+  caption, choose, click_spot, click_square, down_right, expect_gold_lines, heading, hover_spot,
+  hover_square, start_with_friend, tap_spot, tap_square, up_right,
+}
 
 with test_tabs
 
@@ -60,4 +63,51 @@ test "two taps just off a gold line, where it passes a corner, score" {
   expect caption(tab) == "{goal_words} Tap again to do it."
   tap_spot(tab, spot)
   expect heading(tab) == "Jo scores!"
+}
+
+// The mouse is off the field.
+fn press_on_field(tab: BrowserTab, keys: [Str]) {
+  tab.hover(css(".scoreboard"))
+  tab.focus(css("#field"))
+  for key in keys { tab.press(key) }
+  wait(2s)
+}
+
+fn expect_jo_still_to_kick(tab: BrowserTab) {
+  expect heading(tab) == "Reds: kick the ball"
+  expect tab.is_visible("3 kicks left") and tab.is_visible("Go back")
+  expect caption(tab) == "Jo has the ball. Choose where to kick it."
+  expect_gold_lines(tab, [up_right, down_right])
+}
+
+test "choosing the child with the ball makes no kick, by the mouse, a finger or the keys" {
+  set_time_limit(120s)
+  tab = jo_stays_put(is_phone: true)
+  click_square(tab, 10, 3)
+  expect_jo_still_to_kick(tab)
+  for _ in 0..2 {
+    tap_square(tab, 10, 3)
+    expect_jo_still_to_kick(tab)
+  }
+
+  press_on_field(tab, ["up", "down", "enter"])
+  expect_jo_still_to_kick(tab)
+}
+
+test "a kick that comes back is made by the kicker's copy or its button, but not by their square" {
+  set_time_limit(120s)
+  tab = start_with_friend("Doughnut")
+  choose(tab, "Stay put")
+  click_square(tab, 1, 3)
+  expect heading(tab) == "Reds: kick the ball" and tab.is_visible("4 kicks left")
+  expect caption(tab) == "Fern has the ball. Choose where to kick it."
+
+  tab.click("See all copies")
+  if each(true, false) { click_square(tab, 1, -4) } else { choose(tab, "Kick up: to Fern") }
+  expect heading(tab) == "Blues: place a defender" and tab.is_visible("3 kicks left")
+  expect last_move(tab) == :kick(:up)
+}
+
+fn last_move(tab: BrowserTab) -> Move? {
+  (try json.try_decode<History>(try tab.stored(:tab, "match"))).moves.last()
 }
