@@ -33,6 +33,10 @@ pub fn intent_at(game: Game, picked: Child?, point: Point) -> Intent? {
     none => game.phase == :attack_over
   }
 
+  // When it's time to kick, every place makes one but the ball's own square on the true field.
+  claim (result is some(:kick(_)))
+    == (game.phase is :kicking(_) and point != game.position.ball().point())
+
   // No run that's allowed is refused.
   claim every run: Run {
     if picked == run.child and game.allows(:run(run)) and game.position.landing(run) == square {
@@ -87,6 +91,11 @@ pub fn shortest_runs(position: Position, child: Child) -> List<Run> {
 // of squares that its shot doesn't roll over, so a place by it goes to the nearest one that it
 // does.
 pub fn point_meant(game: Game, spot: Spot) -> Point {
+  // No part of the ball's square, or of a copy of it, is taken for another square.
+  claim if game.position.gluing.fold(spot.point()) == game.position.ball() {
+    result == spot.point()
+  }
+
   (position, own) = (game.position, spot.point())
   if game.phase is not :kicking(_) or position.gluing.fold(own) == position.ball() { return own }
 

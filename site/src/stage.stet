@@ -44,11 +44,7 @@ pub view MatchStage() {
       }
       on.click={
         spot = @released_on.take() else spot_under(event)
-        if @is_touch {
-          pointing.tap(spot)
-        } else if event.click_count <= 1 {
-          pointing.click(spot)
-        }
+        if @is_touch { pointing.tap(spot) } else if event.click_count <= 1 { pointing.click(spot) }
       }
     >
       <Scene game={session.game}/>
@@ -71,9 +67,7 @@ fn press_key(event: KeyEvent) {
     "ArrowDown" => pointing.nudge(:down)
     "ArrowLeft" => pointing.nudge(:left)
     "ArrowRight" => pointing.nudge(:right)
-    "Enter" | " " => if not event.repeat and pointing.pointer is some(spot) {
-      pointing.click(spot)
-    }
+    "Enter" | " " => if not event.repeat and pointing.pointer is some(spot) { pointing.click(spot) }
     else => return
   }
 
