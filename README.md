@@ -32,6 +32,8 @@ When aiming a kick:
 - A click anywhere else kicks toward that place, as does one on the eight squares round the ball.
 - A place within a third of a square of a gold line, or of any copy of it, means the same as the nearest
   square that the shot rolls over. That leaves out the ball's square and its copies.
+- The ball's square on the true field never makes a kick, even where one would come back to the kicker.
+  A copy of the kicker finds that kick, as a copy of a teammate would.
 - The goal is the three squares between the coats. A coat isn't the goal, so a click on one kicks toward it.
 - A second tap anywhere that means the same kick makes it.
 

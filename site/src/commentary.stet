@@ -175,5 +175,6 @@ fn explanation(mistake: Mistake) -> Text {
     :nobody_picked => "Pick a child first."
     :in_box => "No goal-hanging! Nobody may stand in the box."
     :too_far(child) => "That's too far for {child.label}."
+    :on_ball(child) => "{child.label} has the ball. Choose where to kick it."
   }
 }

@@ -16,7 +16,14 @@ const tiles_in_range = tiles_between(
   Point { x: width - 1 + longest_pass, y: height - 1 + longest_pass }.tile(),
 )
 
-pub type Mistake = has_ball(Child) | wrong_team(Child) | nobody_picked | in_box | too_far(Child)
+pub type Mistake =
+  | has_ball(Child)
+  | wrong_team(Child)
+  | nobody_picked
+  | in_box
+  | too_far(Child)
+  | on_ball(Child)
+
 pub type Intent = pick(Child) | run(Run) | kick(Direction) | mistake(Mistake)
 
 pub fn intent_at(game: Game, picked: Child?, point: Point) -> Intent? {
@@ -29,6 +36,7 @@ pub fn intent_at(game: Game, picked: Child?, point: Point) -> Intent? {
     some(:run(run)) =>
       picked == run.child and game.position.allows(run) and game.position.landing(run) == square
     some(:kick(direction)) => game.allows(:kick(direction))
+    some(:mistake(:on_ball(child))) => game.phase is :kicking(_) and child == game.position.holder
     some(:mistake(_)) => game.phase is :running | :defending
     none => game.phase == :attack_over
   }
@@ -46,6 +54,7 @@ pub fn intent_at(game: Game, picked: Child?, point: Point) -> Intent? {
 
   match game.phase {
     :running | :defending => run_intent(game, picked, game.position.gluing.fold(point))
+    :kicking(_) if point == game.position.ball().point() => :mistake(:on_ball(game.position.holder))
     :kicking(_) => :kick(aim_at(game.position, point))
     :attack_over => none
   }
