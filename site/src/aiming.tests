@@ -2,12 +2,13 @@
 import json
 import test_tabs { BrowserTab, css, open_blank_tab, wait }
 import ./drawing/plane { Spot }
+import ./rules/field { Direction }
 import ./rules/game { Move }
 import ./rules/history { History }
 import ./rules/position { Run }
 import ./steps {
   caption, choose, click_spot, click_square, down_right, expect_gold_lines, heading, hover_spot,
-  hover_square, start_with_friend, tap_spot, tap_square, up_right,
+  hover_square, stands_on, start_with_friend, tap_spot, tap_square, up_right,
 }
 
 with test_tabs
@@ -110,4 +111,69 @@ test "a kick that comes back is made by the kicker's copy or its button, but not
 
 fn last_move(tab: BrowserTab) -> Move? {
   (try json.try_decode<History>(try tab.stored(:tab, "match"))).moves.last()
+}
+
+test "at the edge, Right passes right, and so does a click on the square across the seam" {
+  set_time_limit(120s)
+  tab = jo_stays_put()
+  if each(true, false) {
+    press_on_field(tab, ["right"])
+    expect caption(tab) == "This kick crosses 1 seam and reaches Fern."
+    expect tab.count(css(".key-cursor[x='0'][y='3']")) == 1
+    tab.press("enter")
+  } else {
+    click_square(tab, 0, 3)
+  }
+
+  expect heading(tab) == "Blues: place a defender" and tab.is_visible("2 kicks left")
+  expect last_move(tab) == :kick(:right)
+}
+
+test "a gold line across the seam still scores" {
+  tab = jo_stays_put()
+  click_square(tab, 0, 2)
+  expect heading(tab) == "Jo scores!" and last_move(tab) == :kick(:up_right)
+}
+
+test "the keys start from the ball while the mouse rests on a kick's button" {
+  tab = jo_stays_put()
+  tab.hover("Kick up left: cut out")
+  tab.focus(css("#field"))
+  tab.press("right")
+  expect caption(tab) == "This kick crosses 1 seam and reaches Fern."
+}
+
+// On the Klein bottle, Jo has the ball on (10, 5), and Gus has run to (2, 1).
+fn jo_by_twisted_seam() -> BrowserTab {
+  moves: List<Move> = [
+    :run(Run { child: :jo, dx: 1, dy: -3 }),
+    :kick(:up_left),
+    :stand_firm,
+    :run(Run { child: :gus, dx: 0, dy: -4 }),
+  ]
+  tab = open_match(History { gluing: :twisted_ends, skill: none, moves })
+  expect stands_on(tab, "jo", 10, 5) and stands_on(tab, "gus", 2, 1)
+  tab
+}
+
+test "Right aims right over a twisted seam" {
+  tab = jo_by_twisted_seam()
+  press_on_field(tab, ["right"])
+  expect caption(tab) == "This kick crosses 1 seam and reaches Gus."
+}
+
+test "just the squares that touch the ball's across a twisted seam kick over it" {
+  set_time_limit(120s)
+  cases: List<(Int, Direction, Str, Str)> = [
+    (1, :right, "reaches Gus.", "Blues: place a defender"),
+    (2, :up_right, "reaches Fern.", "Blues: place a defender"),
+    (0, :down_right, "by Lina.", "Lina intercepts"),
+    (5, :left, "by Ravi.", "Ravi intercepts"),
+  ]
+  (row, direction, ending, outcome) = each(cases)
+  tab = jo_by_twisted_seam()
+  hover_square(tab, 0, row)
+  expect caption(tab).ends_with(ending)
+  click_square(tab, 0, row)
+  expect heading(tab) == outcome and last_move(tab) == :kick(direction)
 }
