@@ -3,7 +3,7 @@ import ./drawing/plane { Spot, fold_from, fold_spot, middle_of, tiles_between }
 import ./rules/field { Direction, Point, Square, height, width }
 import ./rules/game { Game }
 import ./rules/goal
-import ./rules/pass { Pass, choices, longest_pass, scoring_kicks }
+import ./rules/pass { Pass, choices, kick, longest_pass, scoring_kicks }
 import ./rules/position { Position, Run }
 import ./rules/teams { Child }
 
@@ -129,9 +129,39 @@ fn rolls_over(pass: Pass, square: Square) -> Bool {
   any steps in 1..=pass.length { pass.square_at(steps) == square }
 }
 
+// Where an arrow key points, when its cursor is on a square.
+pub fn point_keyed(game: Game, from: Square, direction: Direction) -> Point {
+  // The cursor crosses the seams as a child would.
+  claim game.position.gluing.fold(result) == game.position.gluing.along(from, direction, 1)
+
+  // At the kick, one key from the ball aims that way.
+  claim if game.phase is :kicking(_) and from == game.position.ball() {
+    intent_at(game, none, result) == :kick(direction)
+  }
+
+  game.position.gluing.along(from, direction, 1).point()
+}
+
 // Pointing at a teammate, the goal or a gold line finds a pass that gets there, whichever way round
 // it goes. Pointing anywhere else kicks toward that place.
 fn aim_at(position: Position, point: Point) -> Direction {
+  // The eight places round the ball each kick that way.
+  claim every direction: Direction {
+    point != position.ball().point().toward(direction, 1) or result == direction
+  }
+
+  // A true square that touches the ball's is where its kick starts, or else is on the way to a goal
+  // or a teammate.
+  spec chosen = kick(position, result)
+  spec finds_goal_or_teammate =
+    chosen.ending == :scored or (chosen.ending is :received(child) and child != position.holder)
+  claim every direction: Direction {
+    touching = position.ahead(direction, 1)
+    point != touching.point()
+      or chosen.square_at(1) == touching
+      or (finds_goal_or_teammate and rolls_over(chosen, touching))
+  }
+
   square = position.gluing.fold(point)
   passes = choices(position)
   exact = passes.first_where(pass => is_lined_up(pass, point))

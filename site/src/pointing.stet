@@ -1,6 +1,6 @@
 // What the person is pointing at, and which child they've picked.
 import ./drawing/plane { Spot, middle_of }
-import ./intent { Intent, intent_at, point_meant }
+import ./intent { Intent, intent_at, point_keyed, point_meant }
 import ./rules/field { Direction, Point }
 import ./rules/teams { Child }
 import ./session
@@ -31,7 +31,7 @@ pub fn point_at(spot: Spot?) { @pointer = spot }
 pub fn nudge(direction: Direction) {
   position = session.game.position
   from = @aimed else position.square_of(@picked else position.holder).point()
-  @pointer = middle_of(position.gluing.along(position.gluing.fold(from), direction, 1).point())
+  @pointer = middle_of(point_keyed(session.game, position.gluing.fold(from), direction))
 }
 
 pub fn pick(child: Child) {
