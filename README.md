@@ -30,6 +30,11 @@ the field, the arrow keys point and Enter chooses.
 When aiming a kick:
 
 - A click anywhere else kicks toward that place, as does one on the eight squares round the ball.
+- So does a click on a true square that touches the ball's across a seam, by a side or a corner: it kicks
+  over that seam. But if the square is on a gold line, or on a teammate or the straight lane to one, it means
+  that. Where two kicks start on one square, it means one of them.
+- One arrow key from the ball always aims that way. While the mouse rests on a kick's button, the keys
+  start from the ball.
 - A place within a third of a square of a gold line, or of any copy of it, means the same as the nearest
   square that the shot rolls over. That leaves out the ball's square and its copies.
 - The ball's square on the true field never makes a kick, even where one would come back to the kicker.

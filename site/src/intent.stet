@@ -139,11 +139,15 @@ pub fn point_keyed(game: Game, from: Square, direction: Direction) -> Point {
     intent_at(game, none, result) == :kick(direction)
   }
 
-  game.position.gluing.along(from, direction, 1).point()
+  // Across a seam, the true square may mean another kick, but its copy beside the ball can't.
+  next = from.point().toward(direction, 1)
+  is_aiming = game.phase is :kicking(_) and from == game.position.ball()
+  if is_aiming { next } else { game.position.gluing.fold(next).point() }
 }
 
 // Pointing at a teammate, the goal or a gold line finds a pass that gets there, whichever way round
-// it goes. Pointing anywhere else kicks toward that place.
+// it goes. Any other true square that a kick starts on means that kick, even across a seam.
+// Pointing anywhere else kicks toward that place.
 fn aim_at(position: Position, point: Point) -> Direction {
   // The eight places round the ball each kick that way.
   claim every direction: Direction {
@@ -166,7 +170,41 @@ fn aim_at(position: Position, point: Point) -> Direction {
   passes = choices(position)
   exact = passes.first_where(pass => is_lined_up(pass, point))
   arrivals = passes.filter(pass => is_target_of(pass, square))
-  if (exact else arrivals.min_by(pass => pass.length)) is some(pass) { return pass.direction }
+  found = exact else arrivals.min_by(pass => pass.length)
+  prove every direction: Direction {
+    point != position.ball().point().toward(direction, 1) or exact == kick(position, direction)
+  }
+
+  prove every direction: Direction {
+    point != position.ahead(direction, 1).point()
+      or (square == position.ahead(direction, 1) and not goal.is_between_coats(square))
+  } by {
+    first_square_is_clear(position, direction)
+  }
+
+  prove if found is some(pass) { pass == kick(position, pass.direction) }
+  prove if found is some(pass) and not goal.is_between_coats(square) {
+    pass.square_at(1) == square or (pass.is_on_target() and rolls_over(pass, square))
+  }
+
+  if found is some(pass) and pass.ending != :received(position.holder) { return pass.direction }
+
+  starting = passes.first_where(pass => pass.square_at(1).point() == point)
+  prove if starting is some(pass) {
+    pass == kick(position, pass.direction) and pass.square_at(1).point() == point
+  }
+
+  prove every direction: Direction {
+    point != position.ahead(direction, 1).point() or starting is not none
+  }
+
+  prove every direction: Direction {
+    point != position.ball().point().toward(direction, 1)
+      or starting is none
+      or starting == kick(position, direction)
+  }
+
+  if (starting else found) is some(pass) { return pass.direction }
 
   ball = position.ball()
   nearest =
@@ -176,11 +214,31 @@ fn aim_at(position: Position, point: Point) -> Direction {
 
 // Only the first step of a kick that's lost counts, so a gold line wins where it crosses that lane.
 fn is_lined_up(pass: Pass, point: Point) -> Bool {
+  // Of the eight places round the ball, each is lined up with just its own kick.
+  claim every direction: Direction {
+    point != pass.position.ball().point().toward(direction, 1)
+      or result == (pass.direction == direction)
+  }
+
+  claim if result {
+    square = pass.position.gluing.fold(point)
+    pass.square_at(1) == square or (pass.is_on_target() and rolls_over(pass, square))
+  }
+
   last = if pass.is_on_target() { pass.length } else { 1 }
   any steps in 1..=last { pass.point_at(steps) == point }
 }
 
+proof fn first_square_is_clear(position: Position, direction: Direction) {
+  spec first = position.ahead(direction, 1)
+  claim position.gluing.fold(first.point()) == first and not goal.is_between_coats(first)
+}
+
 fn is_target_of(pass: Pass, square: Square) -> Bool {
+  claim if result and not goal.is_between_coats(square) {
+    pass.is_on_target() and rolls_over(pass, square)
+  }
+
   match pass.ending {
     :received(_) => pass.last_square() == square
     :scored => goal.is_between_coats(square) or rolls_over(pass, square)

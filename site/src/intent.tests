@@ -60,7 +60,12 @@ test "a kick that's on target can be aimed from anywhere along its lane" (positi
   game = ready_to_kick(position)
   for pass in choices(game.position).filter(pass => pass.is_on_target()) {
     for steps in 1..=pass.length {
-      expect intent_at(game, none, pass.point_at(steps)) == :kick(pass.direction)
+      point = pass.point_at(steps)
+
+      // A kick that comes back gives way on the true square where another kick starts.
+      other = choices(game.position).first_where(other => other.square_at(1).point() == point)
+      meant = if pass.ending == :received(:fern) { other else pass } else { pass }
+      expect intent_at(game, none, point) == :kick(meant.direction)
     }
   }
 }
@@ -169,4 +174,20 @@ test "any other place means its own square, and so does every place before the k
       expect point_meant(Game.starting_at(game.position), close) == close.point()
     }
   }
+}
+
+test "a square across a seam kicks over it, even if the opposite kick would also be received" {
+  reds = [at(10, 0), each(at(8, 0), at(2, 5)), at(2, 6)]
+  var game = Game.starting_at(arrange(:plain, reds, [at(4, 3), at(8, 3), at(3, 4)]))
+  game.play(:stay_put)
+  expect kick(game.position, :left).ending is :received(_)
+  expect meaning(game, none, 0, 0) == :kick(:right)
+}
+
+test "a teammate's lane across the whole field keeps its last square, but Right still aims right" {
+  reds = [at(10, 0), at(0, 0), at(2, 6)]
+  var game = Game.starting_at(arrange(:plain, reds, [at(4, 3), at(8, 3), at(3, 4)]))
+  game.play(:stay_put)
+  expect meaning(game, none, 0, 0) == :kick(:left)
+  expect intent_at(game, none, point_keyed(game, at(10, 0), :right)) == :kick(:right)
 }

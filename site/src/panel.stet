@@ -2,7 +2,6 @@
 import icons { Icon }
 import ./commentary
 import ./cup_card { CupCard }
-import ./drawing/plane { middle_of }
 import ./pointing
 import ./rules/cup { rounds_per_cup }
 import ./rules/field { Direction }
@@ -131,9 +130,9 @@ view KickButton(pass: Pass) {
     class.scores={pass.ending == :scored}
     aria-label="Kick {pass.direction.name.replace("_", " ")}: {outcome(pass.ending)}"
     disabled={not session.awaits_person}
-    on.pointerenter={pointing.point_at(middle_of(pass.point_at(1)))}
+    on.pointerenter={pointing.point_at(:button(pass.point_at(1)))}
     on.pointerleave={pointing.point_at(none)}
-    on.focus={pointing.point_at(middle_of(pass.point_at(1)))}
+    on.focus={pointing.point_at(:button(pass.point_at(1)))}
     on.blur={pointing.point_at(none)}
     on.click={
       pointing.point_at(none)

@@ -1,15 +1,29 @@
 // What the person is pointing at, and which child they've picked.
-import ./drawing/plane { Spot, middle_of }
+import ./drawing/plane { Spot }
 import ./intent { Intent, intent_at, point_keyed, point_meant }
 import ./rules/field { Direction, Point }
 import ./rules/teams { Child }
 import ./session
 
-// This is the exact place, since what it stands for can change while a mouse is still.
-pub var pointer: Spot? = none
+// A mouse or a finger keeps its exact place, since what that stands for can change while it's
+// still.
+pub type Pointer = place(Spot) | keys(Point) | button(Point)
+
+var pointer: Pointer? = none
 pub var picked: Child? = none
 
-pub live aimed: Point? = @pointer.map(spot => point_meant(session.game, spot))
+live aimed: Point? = match @pointer {
+  some(:place(spot)) => point_meant(session.game, spot)
+  some(:keys(point)) | some(:button(point)) => point
+  none => none
+}
+
+// Where the arrow keys go from. They keep it on the true field, and a button doesn't move it.
+pub live cursor: Point? = match @pointer {
+  some(:place(_)) => @aimed
+  some(:keys(point)) => session.game.position.gluing.fold(point).point()
+  some(:button(_)) | none => none
+}
 
 // What a click would do now.
 pub live preview: Intent? = if @aimed is some(point) { meaning_of(point) } else { none }
@@ -25,13 +39,13 @@ task forget_pick {
   @picked = none
 }
 
-pub fn point_at(spot: Spot?) { @pointer = spot }
+pub fn point_at(target: Pointer?) { @pointer = target }
 
 // The arrow keys start from the picked child or the ball, and cross the seams as a child would.
 pub fn nudge(direction: Direction) {
   position = session.game.position
-  from = @aimed else position.square_of(@picked else position.holder).point()
-  @pointer = middle_of(point_keyed(session.game, position.gluing.fold(from), direction))
+  from = @cursor else position.square_of(@picked else position.holder).point()
+  @pointer = :keys(point_keyed(session.game, position.gluing.fold(from), direction))
 }
 
 pub fn pick(child: Child) {
@@ -39,14 +53,19 @@ pub fn pick(child: Child) {
   @pointer = none
 }
 
-pub fn click(spot: Spot) {
-  @pointer = spot
+// Does just what the preview shows.
+pub fn choose() {
   match @preview else return {
     :pick(child) => @picked = child
     :run(run) => session.play(:run(run))
     :kick(direction) => session.play(:kick(direction))
     :mistake(_) => return
   }
+}
+
+pub fn click(spot: Spot) {
+  @pointer = :place(spot)
+  choose()
 }
 
 // A finger can't hover, so its first tap shows a move and its second makes it.
@@ -57,6 +76,6 @@ pub fn tap(spot: Spot) {
     click(spot)
     @pointer = none
   } else {
-    @pointer = spot
+    @pointer = :place(spot)
   }
 }

@@ -36,7 +36,7 @@ pub view MatchStage() {
       style.cursor={
         if pointing.preview is none | some(:mistake(_)) { "default" } else { "pointer" }
       }
-      on.pointermove={if not event.touch { pointing.point_at(spot_under(event)) }}
+      on.pointermove={if not event.touch { pointing.point_at(:place(spot_under(event))) }}
       on.pointerleave={if not event.touch { pointing.point_at(none) }}
       on.pointerup={
         @is_touch = event.touch
@@ -67,7 +67,7 @@ fn press_key(event: KeyEvent) {
     "ArrowDown" => pointing.nudge(:down)
     "ArrowLeft" => pointing.nudge(:left)
     "ArrowRight" => pointing.nudge(:right)
-    "Enter" | " " => if not event.repeat and pointing.pointer is some(spot) { pointing.click(spot) }
+    "Enter" | " " => if not event.repeat { pointing.choose() }
     else => return
   }
 
@@ -116,7 +116,7 @@ view Lines(game: Game) {
 }
 
 view KeyCursor() {
-  if session.awaits_person and pointing.aimed is some(point) {
+  if session.awaits_person and pointing.cursor is some(point) {
     <rect class="key-cursor" x={point.x} y={point.y} width="1" height="1" rx="0.15"/>
   }
 }
