@@ -90,6 +90,16 @@ pub fn passes_to_trace(game: Game, preview: Intent?) -> List<Pass> {
   // Until a move is pointed at, the lines are the shots that the advice counts.
   claim if preview is none | some(:pick(_)) | some(:mistake(_)) { result == game.shots_on_offer() }
 
+  // At the kick, the gold lines are all the kicks that would score, unless one of those is pointed
+  // at. Whichever kick is pointed at is drawn, and no other that doesn't score.
+  claim if game.phase is :kicking(_) and preview is some(:kick(direction)) {
+    aimed = kick(game.position, direction)
+    gold_lines(result)
+        == (if aimed.ending == :scored { [aimed] } else { scoring_kicks(game.position) })
+      and result.has(aimed)
+      and every pass in result { pass == aimed or pass.ending == :scored }
+  }
+
   // A defender sees the shots that their run would leave.
   claim if game.phase == :defending and preview is some(:run(run)) {
     result == open_shots(game.position.after(run))
