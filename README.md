@@ -58,6 +58,9 @@ is drawn in white. With two or more kicks left, the words then tell of that pass
 shots, which are gold. If the child with the ball had a shot before the run, a warning comes first:
 "With Gus here, Jo has no shot."
 
+At the kick, every shot keeps its solid gold line while a kick that doesn't score is pointed at, and that
+kick is drawn and described as well. Pointing at a shot shows it alone.
+
 With one kick left, every square that a runner can reach has the small dot. Pointing at a kick that
 reaches a teammate, or comes back to the kicker, says that it ends the attack.
 
@@ -209,8 +212,9 @@ are chosen to show. These gaps apply to every rule below:
   reaches them and there's a kick to spare (chalk.stet).
 - Proved: the defenders' advice, a defender's preview, and the shots that a runner "would have" all
   give the right number of shots (commentary.stet).
-- Only tested: the line and the words for a kick that's pointed at. That kick is then the only solid line,
-  and any other shot is just a dotted gold lane.
+- Proved: at the kick, the solid gold lines are all the kicks that would score, unless one of those is
+  pointed at, which is then the only one. A kick that's pointed at always has its line (chalk.stet).
+- Only tested: the words for a kick that's pointed at.
 - Only tested: the rest of the attackers' advice, and how a number is put into words.
 
 **The last count in a run's words is the number of solid gold lines. With no count, there are none.**

@@ -118,7 +118,7 @@ pub fn passes_to_trace(game: Game, preview: Intent?) -> List<Pass> {
 
   position = game.position
   match preview {
-    some(:kick(direction)) => [kick(position, direction)]
+    some(:kick(direction)) => aimed_lines(position, direction)
     some(:run(run)) if game.phase == :defending => open_shots(position.after(run))
     some(:run(run)) => prospects(game, run)
     else => game.shots_on_offer()
@@ -173,6 +173,13 @@ spec fn needs_one_kick(game: Game, preview: Intent?, shot: Pass) -> Bool {
   any run in position.runs(position.attackers()) {
     kick(position.after(run), shot.direction).ending == :scored
   }
+}
+
+// A shot is shown alone. Any other kick is drawn over the shots that could be taken in its place.
+fn aimed_lines(position: Position, direction: Direction) -> List<Pass> {
+  pass = kick(position, direction)
+  proof shots_are_gold(position)
+  if pass.ending == :scored { [pass] } else { scoring_kicks(position) + [pass] }
 }
 
 // An attacker's run leads to a goal at once, or else to a pass to them and the shots that they'd
