@@ -26,7 +26,7 @@ const site = `http://127.0.0.1:${server.address().port}`
 const otherSite = `http://localhost:${server.address().port}`
 
 const profile = mkdtempSync(join(tmpdir(), "football-"))
-const flags = ["--headless", "--remote-debugging-pipe", "--force-prefers-reduced-motion"]
+const flags = ["--headless", "--remote-debugging-pipe"]
 if (STET_NO_BROWSER_SANDBOX) flags.push("--no-sandbox")
 const chromium = spawn(CHROME_PATH ?? CHROME ?? "chromium", [...flags, `--user-data-dir=${profile}`], {
   stdio: ["ignore", "ignore", "ignore", "pipe", "pipe"],
@@ -49,13 +49,10 @@ function send(method, params, sessionId) {
   })
 }
 
-// `setup` is a script to run before each page's own.
-async function openTab(setup = "") {
+async function openTab() {
   const { targetId } = await send("Target.createTarget", { url: "about:blank" })
   const { sessionId } = await send("Target.attachToTarget", { targetId, flatten: true })
   const call = (method, params) => send(method, params, sessionId)
-  await call("Page.enable")
-  await call("Page.addScriptToEvaluateOnNewDocument", { source: setup })
 
   async function run(expression) {
     return (await call("Runtime.evaluate", { expression, userGesture: true }))?.result.value
@@ -77,6 +74,9 @@ async function openTab(setup = "") {
 
   return {
     run,
+    waitFor,
+    save: match => run(`sessionStorage.match = '${JSON.stringify(match)}'`),
+    saved: async () => JSON.parse(await run("sessionStorage.match")),
     visit: url => arrive(url, "Page.navigate", { url }),
     reload: async () => arrive(await run("location.href"), "Page.reload"),
     async go(steps) {
@@ -99,22 +99,28 @@ async function openTab(setup = "") {
 }
 
 // On the Doughnut, Jo takes a pass on (10, 3), and the Blues stand firm.
-async function openJosChance(setup) {
-  const moves = [{ run: { child: "jo", dx: 1, dy: 2 } }, { kick: "left" }, "stand_firm"]
-  const tab = await openTab(setup)
+const passToJo = [{ run: { child: "jo", dx: 1, dy: 2 } }, { kick: "left" }]
+const josChance = { gluing: "plain", moves: [...passToJo, "stand_firm"] }
+
+async function openMatch(match) {
+  const tab = await openTab()
   await tab.visit(`${site}/`)
-  await tab.run(`sessionStorage.match = '${JSON.stringify({ gluing: "plain", skill: null, moves })}'`)
+  await tab.save(match)
   await tab.reload()
-  await tab.shows(0, 0, "Reds: move a child")
+  await tab.waitFor(`document.querySelector(".scoreboard") != null`, true)
   return tab
 }
 
-async function keepsTheGoal(byWayOf, setup) {
-  console.log("Back and Forward keep a goal, by way of", byWayOf)
-  const tab = await openJosChance(setup)
-  for (const url of [...byWayOf, `${site}/?again`]) await tab.visit(url)
+async function shoot(tab) {
   await tab.click("Stay put")
   await tab.click("Kick up right: goal!")
+}
+
+async function keepsTheGoal(byWayOf) {
+  console.log("Back and Forward keep a goal, by way of", byWayOf)
+  const tab = await openMatch(josChance)
+  for (const url of [...byWayOf, `${site}/?again`]) await tab.visit(url)
+  await shoot(tab)
   await tab.shows(1, 0, "Jo scores!")
   await tab.go(-1 - byWayOf.length)
   await tab.shows(1, 0, "Jo scores!")
@@ -126,7 +132,75 @@ async function keepsTheGoal(byWayOf, setup) {
   await tab.shows(1, 0, "Blues: move a child")
 }
 
+// Each of these opens a page, and leaves it in the middle of something.
+const errands = {
+  waiting: () => openMatch(josChance),
+  thinking: () => openMatch({ ...josChance, skill: "easy", moves: passToJo }),
+  async rollingTheBall() {
+    const tab = await openMatch(josChance)
+    await shoot(tab)
+    return tab
+  },
+  async replaying() {
+    const tab = await errands.rollingTheBall()
+    await tab.shows(1, 0, "Jo scores!")
+    return tab
+  },
+  async settingUp() {
+    const tab = await openMatch(josChance)
+    await tab.click("New match")
+    return tab
+  },
+}
+
+// The tab's match may be further on, or a cup, or one that has had no move yet.
+const goal = ["stay_put", { kick: "down_right" }, "play_on"]
+const furtherOn = { ...josChance, moves: [...josChance.moves, ...goal] }
+const newCup = { gluing: "twisted_ends", skill: "hard", cup: 4, moves: [] }
+const unbegun = { gluing: "twisted_both", moves: [] }
+
+async function catchesUp(errand, latest) {
+  console.log(`A page that was left ${errand} catches up with`, JSON.stringify(latest))
+  const fresh = await openTab()
+  await fresh.visit(`${site}/elsewhere`)
+  await fresh.save(latest)
+  await fresh.visit(`${site}/`)
+  await fresh.waitFor(`document.querySelector("main") != null`, true)
+  const onLoading = await fresh.run("document.body.innerText")
+
+  const tab = await errands[errand]()
+  await tab.visit(`${site}/elsewhere`)
+  await tab.save(latest)
+  await tab.go(-1)
+
+  // This is time enough for a move that was under way to end, or for the page to make its own.
+  await sleep(1200)
+  await tab.waitFor("document.body.innerText", onLoading)
+  assert.deepEqual(await tab.saved(), latest)
+  if (latest == unbegun) return
+  await tab.click("Stay put")
+  assert.deepEqual(await tab.saved(), { ...latest, moves: [...latest.moves, "stay_put"] })
+}
+
+// Only a page that was kept alive can pass this, so it also shows that this browser keeps them.
+async function keepsUnsavedMoves() {
+  console.log("Back keeps the moves that the browser wouldn't store")
+  const tab = await openMatch(josChance)
+  await tab.run(`Storage.prototype.setItem = () => { throw new DOMException("", "QuotaExceededError") }`)
+  await shoot(tab)
+  await tab.shows(1, 0, "Jo scores!")
+  await tab.visit(`${otherSite}/elsewhere`)
+  await tab.go(-1)
+  await tab.shows(1, 0, "Jo scores!")
+}
+
 try {
+  await keepsUnsavedMoves()
+  await catchesUp("waiting", unbegun)
+  await catchesUp("thinking", newCup)
+  await catchesUp("rollingTheBall", furtherOn)
+  await catchesUp("replaying", newCup)
+  await catchesUp("settingUp", furtherOn)
   await keepsTheGoal([])
   await keepsTheGoal([`${site}/elsewhere`])
   await keepsTheGoal([`${otherSite}/elsewhere`])

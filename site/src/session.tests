@@ -180,3 +180,15 @@ test "every kind of move outlasts a reload, however soon it comes" {
   expect tab.stored(:tab, "match") == json.encode(expected)
   expect heading(tab) == commentary.headline(expected.game())
 }
+
+test "two tabs that play by turns keep a match each" {
+  (first, second) = (start("Doughnut", "A friend"), start("Cross-cap", "A friend"))
+  choose(first, "Stay put")
+  choose(second, "Stay put")
+  choose(first, "Kick up: to Fern")
+  for _ in 0..2 {
+    expect heading(first) == "Blues: place a defender" and heading(second) == "Reds: kick the ball"
+    first.reload()
+    second.reload()
+  }
+}
