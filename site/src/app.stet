@@ -12,6 +12,13 @@ var gluing = session.game.position.gluing
 var is_zoomed_out = false
 var shows_help = false
 
+// Back or Forward can bring another match, whose gluing the setup then starts from.
+task follow_match {
+  restart on session.game.position.gluing
+
+  @gluing = session.game.position.gluing
+}
+
 view Page() {
   // On a phone, the setup is scrolled to reach its last choices, which would then hide the score.
   task show_top_of_panel {

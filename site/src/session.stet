@@ -11,8 +11,14 @@ import ./rules/opponent { Skill, choose_move }
 // The page needs no time to think, but a person needs some to follow it.
 const thinking_time = 700ms
 
-// Each tab keeps its own match, so two tabs never play in the same one.
-live saved = storage.slot("match", History { gluing: :twisted_ends, skill: :easy }, area: :tab)
+// Each tab keeps its own match, so two tabs never play in the same one. But a tab's history
+// can hold several of these pages, and one that Back or Forward wakes has to catch up.
+live saved = storage.slot(
+  "match",
+  History { gluing: :twisted_ends, skill: :easy },
+  area: :tab,
+  on.outside_change: catch_up(),
+)
 
 var history = @saved.value
 
@@ -43,13 +49,22 @@ pub fn resume() { @is_setting_up = false }
 pub fn watch(goal: Int?) { @watching = goal }
 
 pub fn kick_off(gluing: Gluing, opponent: Skill?, cup: CupNumber?) {
+  switch_to(History { gluing, skill: opponent, cup })
+  @saved.set(@history)
+  @is_setting_up = false
+}
+
+fn catch_up() {
+  switch_to(@saved.value)
+  @is_setting_up = not @history.has_begun()
+}
+
+fn switch_to(other: History) {
   play.stop()
   @under_way = none
   @watching = none
-  @history = History { gluing, skill: opponent, cup }
-  @game = @history.game()
-  @saved.set(@history)
-  @is_setting_up = false
+  @history = other
+  @game = other.game()
 }
 
 pub action play(move: Move) {
