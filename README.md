@@ -9,7 +9,7 @@ in Chromium.
 
     stet run --watch                   # serves the page, and needs Node 22.15 or later
     stet prove --thorough              # proves the claims
-    stet test --thorough --scripts     # runs the tests, many of them in Chromium
+    stet test --thorough --scripts     # runs the tests, and needs Chromium for the page's
 
 ## How to play
 
@@ -42,7 +42,13 @@ When aiming a kick:
 - The goal is the three squares between the coats. A coat isn't the goal, so a click on one kicks toward it.
 - A second tap anywhere that means the same kick makes it.
 
-A match outlasts a reload, even in the middle of a move, but not the closing of its tab.
+A match outlasts a reload, even in the middle of a move, but not the closing of its tab. Each tab has its own.
+If the page has been opened more than once in a tab, Back and Forward show that tab's latest match, even by
+way of another site. That has two limits:
+
+- By way of another site, it relies on the browser dropping an older page that's sent a message, as Chromium
+  does. A browser that kept that page, with its own copy of the tab's storage, would show the older match.
+- If the browser won't store a move, the page warns of it, and the move is lost when the page is next loaded.
 
 "Stay put" moves nobody and uses no kick, and the turn still ends with one kick. Until then, "Go back"
 leaves the match exactly as it was. If a kick would score with nobody running, the advice is to stay put.
@@ -195,6 +201,9 @@ are chosen to show. These gaps apply to every rule below:
 - So a cup only stops between attacks. An attack that has begun is played out, even once it can't change
   the result.
 - Only tested: the heading, drawing the card, its words for a screen reader, and that it fits on a phone.
+
+**Going Back or Forward never costs a move that was made.**
+- Only tested, in a Chromium that keeps its pages alive (test/back_and_forward.mjs).
 
 **Each goal replays unrolled into straight lines.**
 - Proved: a goal keeps all of its attack's passes, in order (game.stet). Each is unrolled to a straight

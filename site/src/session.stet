@@ -1,4 +1,5 @@
 // The match that's being played.
+import browser
 import storage
 import ./frames { animate }
 import ./motion { Motion, time_for }
@@ -50,8 +51,22 @@ pub fn watch(goal: Int?) { @watching = goal }
 
 pub fn kick_off(gluing: Gluing, opponent: Skill?, cup: CupNumber?) {
   switch_to(History { gluing, skill: opponent, cup })
-  @saved.set(@history)
+  save(@history)
   @is_setting_up = false
+}
+
+// If the tab has been to another site, Chromium may keep an earlier page with its own copy of the
+// tab's storage, and that page can never catch up. But Chromium drops a sleeping page that's sent a
+// message, and Back or Forward then loads it afresh.
+var other_pages = BroadcastChannel("match saved")
+
+task listen {
+  @other_pages.on_message(_ => {})
+}
+
+fn save(latest: History) {
+  @saved.set(latest)
+  if not @saved.has_failed { @other_pages.post_message(none) }
 }
 
 fn catch_up() {
@@ -73,7 +88,7 @@ pub action play(move: Move) {
   if not @game.allows(move) { return }
 
   // It's saved at once, since the page may be reloaded before it has played out.
-  @saved.set(History { ..@history, moves: @history.moves + [move] })
+  save(History { ..@history, moves: @history.moves + [move] })
   @watching = none
   var next = copy @game
   next.play(move)
