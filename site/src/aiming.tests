@@ -1,8 +1,9 @@
 // Aiming a kick by the mouse, a finger and the keys.
 import json
 import test_tabs { BrowserTab, css, open_blank_tab, wait }
+import ./commentary { forecast }
 import ./drawing/plane { Spot }
-import ./rules/field { Direction }
+import ./rules/field { Direction, Point }
 import ./rules/game { Move }
 import ./rules/history { History }
 import ./rules/position { Run }
@@ -209,4 +210,38 @@ test "the gold lines stay while a kick that doesn't score is pointed at, but a s
   run_to(tab, "Gus", 3, 5)
   expect caption(tab) == "This kick is intercepted by Pip."
   expect_both_shots(tab)
+}
+
+test "all round a corner, a click makes just the kick that pointing there shows" {
+  set_time_limit(120s)
+  saved = History { gluing: :plain, skill: none, moves: jos_chance + [Move.stay_put] }
+
+  // A shot passes the first corner, and the second is the ball's own, on a seam.
+  corner = each(Spot { x: 5.0, y: 2.0 }, Spot { x: 11.0, y: 3.0 })
+  tab = open_match(saved)
+  for (x, y) in [(0.23, -0.23), (0.24, -0.24), (-0.01, -0.01), (-0.01, 0.01), (0.01, 0.01)] {
+    spot = corner + Spot { x, y }
+    hover_spot(tab, spot)
+    shown = caption(tab)
+    click_spot(tab, spot)
+    if last_move(tab) is some(:kick(direction)) {
+      expect shown == forecast(saved.game(), :kick(direction))
+    } else {
+      expect spot.point() == Point { x: 10, y: 3 }
+      expect_jo_still_to_kick(tab)
+    }
+
+    tab.store(:tab, "match", json.encode(saved))
+    tab.reload()
+  }
+}
+
+test "a mouse that's left by a gold line after a run shows the shot that a click would make" {
+  tab = open_match(History { gluing: :plain, skill: none, moves: jos_chance })
+  tab.click("Gus")
+  click_spot(tab, Spot { x: 3.141, y: 6.859 })
+  expect stands_on(tab, "gus", 3, 6) and caption(tab) == goal_words
+  tab.pointer_down()
+  tab.pointer_up()
+  expect last_move(tab) == :kick(:down_right)
 }
