@@ -166,50 +166,56 @@ fn aim_at(position: Position, point: Point) -> Direction {
       or (finds_goal_or_teammate and rolls_over(chosen, touching))
   }
 
-  square = position.gluing.fold(point)
-  passes = choices(position)
-  exact = passes.first_where(pass => is_lined_up(pass, point))
-  arrivals = passes.filter(pass => is_target_of(pass, square))
-  found = exact else arrivals.min_by(pass => pass.length)
-  prove every direction: Direction {
-    point != position.ball().point().toward(direction, 1) or exact == kick(position, direction)
-  }
-
-  prove every direction: Direction {
-    point != position.ahead(direction, 1).point()
-      or (square == position.ahead(direction, 1) and not goal.is_between_coats(square))
-  } by {
-    first_square_is_clear(position, direction)
-  }
-
-  prove if found is some(pass) { pass == kick(position, pass.direction) }
-  prove if found is some(pass) and not goal.is_between_coats(square) {
-    pass.square_at(1) == square or (pass.is_on_target() and rolls_over(pass, square))
-  }
-
+  found = pass_through(position, point)
   if found is some(pass) and pass.ending != :received(position.holder) { return pass.direction }
-
-  starting = passes.first_where(pass => pass.square_at(1).point() == point)
-  prove if starting is some(pass) {
-    pass == kick(position, pass.direction) and pass.square_at(1).point() == point
-  }
-
-  prove every direction: Direction {
-    point != position.ahead(direction, 1).point() or starting is not none
-  }
-
-  prove every direction: Direction {
-    point != position.ball().point().toward(direction, 1)
-      or starting is none
-      or starting == kick(position, direction)
-  }
-
-  if (starting else found) is some(pass) { return pass.direction }
+  if (pass_starting_on(position, point) else found) is some(pass) { return pass.direction }
 
   ball = position.ball()
   nearest =
     Direction.all.max_by(direction => progress(direction, point.x - ball.x, point.y - ball.y))
   nearest else panic("there are always eight directions")
+}
+
+// The pass that has a place on its lane, or else the shortest that has that square as its target.
+fn pass_through(position: Position, point: Point) -> Pass? {
+  spec square = position.gluing.fold(point)
+  claim if result is some(pass) { pass == kick(position, pass.direction) }
+  claim if result is some(pass) and not goal.is_between_coats(square) {
+    pass.square_at(1) == square or (pass.is_on_target() and rolls_over(pass, square))
+  }
+
+  claim every direction: Direction {
+    point != position.ball().point().toward(direction, 1) or result == kick(position, direction)
+  }
+
+  passes = choices(position)
+  exact = passes.first_where(pass => is_lined_up(pass, point))
+  arrivals = passes.filter(pass => is_target_of(pass, position.gluing.fold(point)))
+  exact else arrivals.min_by(pass => pass.length)
+}
+
+// A pass whose first square is at this place on the true field.
+fn pass_starting_on(position: Position, point: Point) -> Pass? {
+  claim if result is some(pass) {
+    pass == kick(position, pass.direction) and pass.square_at(1).point() == point
+  }
+
+  // No kick starts in the goal, since the box is round it.
+  claim every direction: Direction {
+    first = position.ahead(direction, 1)
+    point != first.point()
+      or (result is not none
+        and position.gluing.fold(point) == first
+        and not goal.is_between_coats(first))
+  }
+
+  claim every direction: Direction {
+    point != position.ball().point().toward(direction, 1)
+      or result is none
+      or result == kick(position, direction)
+  }
+
+  choices(position).first_where(pass => pass.square_at(1).point() == point)
 }
 
 // Only the first step of a kick that's lost counts, so a gold line wins where it crosses that lane.
@@ -227,11 +233,6 @@ fn is_lined_up(pass: Pass, point: Point) -> Bool {
 
   last = if pass.is_on_target() { pass.length } else { 1 }
   any steps in 1..=last { pass.point_at(steps) == point }
-}
-
-proof fn first_square_is_clear(position: Position, direction: Direction) {
-  spec first = position.ahead(direction, 1)
-  claim position.gluing.fold(first.point()) == first and not goal.is_between_coats(first)
 }
 
 fn is_target_of(pass: Pass, square: Square) -> Bool {
