@@ -29,17 +29,16 @@ the field, the arrow keys point and Enter chooses.
 
 When aiming a kick:
 
-- A click anywhere else kicks toward that place, as does one on the eight squares round the ball.
-- So does a click on a true square that touches the ball's across a seam, by a side or a corner: it kicks
-  over that seam. But if the square is on a gold line, or on a teammate or the straight lane to one, it means
-  that. Where two kicks start on one square, it means one of them.
-- One arrow key from the ball always aims that way. While the mouse rests on a kick's button, the keys
-  start from the ball.
+- A click on one of the eight squares round the ball kicks that way, and one arrow key from the ball always
+  aims that way. While the mouse rests on a kick's button, the keys start from the ball.
+- A true square that touches the ball's across a seam, by a side or a corner, kicks over that seam. But if
+  it's on a gold line, or on a teammate or the straight lane to one, it means that kick. Where two kicks start
+  on one square, it means one of them.
 - A place within a third of a square of a gold line, or of any copy of it, means the same as the nearest
   square that the shot rolls over. That leaves out the ball's square and its copies.
 - The ball's square on the true field never makes a kick, even where one would come back to the kicker.
   A copy of the kicker finds that kick, as a copy of a teammate would.
-- The goal is the three squares between the coats. A coat isn't the goal, so a click on one kicks toward it.
+- A click anywhere else kicks toward that place. That includes a coat, which isn't the goal when aiming.
 - A second tap anywhere that means the same kick makes it.
 
 A match outlasts a reload, even in the middle of a move, but not the closing of its tab. Each tab has its own.
@@ -69,6 +68,8 @@ kick is drawn and described as well. Pointing at a shot shows it alone.
 
 With one kick left, every square that a runner can reach has the small dot. Pointing at a kick that
 reaches a teammate, or comes back to the kicker, says that it ends the attack.
+
+On an upright phone, the small picture "On the true field" can hide the end of a long replay.
 
 The brief left some things open, which were decided like this:
 
@@ -132,7 +133,16 @@ are chosen to show. These gaps apply to every rule below:
   Once a child is picked, no run that's allowed is refused (intent.stet).
 - Only tested: that all eight copies, and the further ones in a replay, are drawn with the right flips
   under each gluing, and that a replay shows each child on just one square of a field. So are finding
-  the square under the pointer, that clicking a child does pick them, and aiming a kick.
+  the square under the pointer, and that clicking a child does pick them.
+
+**A click makes just the kick that pointing there shows, and the ball's own square makes none.**
+- Proved: at the kick, no part of the ball's true square means a kick, and every other square means one
+  (intent.stet).
+- Proved: the eight places round the ball, and one arrow key from it, each aim their own way. A true square
+  that touches the ball's means a kick that starts there, or else one that rolls over it to score or to
+  reach a teammate (intent.stet).
+- Only tested: that a click, a tap or Enter makes the kick that's shown, which places count as on a gold
+  line, and that pointing at a teammate, a gold line or the goal finds a kick that gets there.
 
 **A pass crosses each seam by the chosen gluing, and stops at the first interception.**
 - Proved: a straight line over the copies visits the same squares as a ball that's moved a square at
@@ -255,7 +265,7 @@ that's previewed is allowed, and that the page has some run to make. `stet revie
 | rules/ | The game, the cup and the opponent, with no vars or views |
 | drawing/ | The SVG for the field, its copies, the children and passes |
 | session.stet, pointing.stet | The match that's under way, and what's being pointed at |
-| intent.stet, motion.stet, commentary.stet | What a click means, where things are in a move, and what to say |
+| intent.stet, motion.stet, commentary.stet | What a click or a key means, where things are in a move, and what to say |
 | app.stet and the rest | The views |
 
 It uses Stet's look, icons and dialog, and extra/data_table for the card. These parts were left out:
