@@ -60,10 +60,6 @@ pub fn kick_off(gluing: Gluing, opponent: Skill?, cup: CupNumber?) {
 // message, and Back or Forward then loads it afresh.
 var other_pages = BroadcastChannel("match saved")
 
-task listen {
-  @other_pages.on_message(_ => {})
-}
-
 fn save(latest: History) {
   @saved.set(latest)
   if not @saved.has_failed { @other_pages.post_message(none) }
