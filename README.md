@@ -32,8 +32,8 @@ When aiming a kick:
 - A click on one of the eight squares round the ball kicks that way, and one arrow key from the ball always
   aims that way. While the mouse rests on a kick's button, the keys start from the ball.
 - A true square that touches the ball's across a seam, by a side or a corner, kicks over that seam. But if
-  it's on a gold line, or on a teammate or the straight lane to one, it means that kick. Where two kicks start
-  on one square, it means one of them.
+  it's on a gold line, or on a teammate whom a pass reaches or the straight lane to one, it means that kick.
+  Where two kicks start on one square, it means one of them.
 - A place within a third of a square of a gold line, or of any copy of it, means the same as the nearest
   square that the shot rolls over. That leaves out the ball's square and its copies.
 - The ball's square on the true field never makes a kick, even where one would come back to the kicker.
@@ -43,10 +43,13 @@ When aiming a kick:
 
 A match outlasts a reload, even in the middle of a move, but not the closing of its tab. Each tab has its own.
 If the page has been opened more than once in a tab, Back and Forward show that tab's latest match, even by
-way of another site. That has two limits:
+way of another site. That has these limits:
 
+- If the tab went to another site between two openings, and before that also to some other page of the game's
+  own site, Chromium can keep two copies of the tab's storage. Back then shows the older match, even after a
+  reload, and moves made there aren't part of the newer one. Forward still finds the newer one.
 - By way of another site, it relies on the browser dropping an older page that's sent a message, as Chromium
-  does. A browser that kept that page, with its own copy of the tab's storage, would show the older match.
+  does. One that kept that page, with its own copy of the storage, would show the older match in the same way.
 - If the browser won't store a move, the page warns of it, and the move is lost when the page is next loaded.
 
 "Stay put" moves nobody and uses no kick, and the turn still ends with one kick. Until then, "Go back"
@@ -138,7 +141,7 @@ are chosen to show. These gaps apply to every rule below:
 **A click makes just the kick that pointing there shows, and the ball's own square makes none.**
 - Proved: at the kick, no part of the ball's true square means a kick, and every other square means one
   (intent.stet).
-- Proved: the eight places round the ball, and one arrow key from it, each aim their own way. A true square
+- Proved: the eight squares round the ball, and one arrow key from it, each aim their own way. A true square
   that touches the ball's means a kick that starts there, or else one that rolls over it to score or to
   reach a teammate (intent.stet).
 - Only tested: that a click, a tap or Enter makes the kick that's shown, which places count as on a gold
@@ -213,7 +216,8 @@ are chosen to show. These gaps apply to every rule below:
 - Only tested: the heading, drawing the card, its words for a screen reader, and that it fits on a phone.
 
 **Going Back or Forward never costs a move that was made.**
-- Only tested, in a Chromium that keeps its pages alive (test/back_and_forward.mjs).
+- Only tested, in a Chromium that keeps its pages alive (test/back_and_forward.mjs). "How to play" above
+  gives the limits.
 
 **Each goal replays unrolled into straight lines.**
 - Proved: a goal keeps all of its attack's passes, in order (game.stet). Each is unrolled to a straight
