@@ -245,3 +245,45 @@ test "a mouse that's left by a gold line after a run shows the shot that a click
   tab.pointer_up()
   expect last_move(tab) == :kick(:down_right)
 }
+
+test "a coat isn't the goal, so pointing at one kicks toward it" {
+  tab = jo_stays_put()
+  for row in [1, 5] {
+    hover_square(tab, 6, row)
+    expect caption(tab) == "This kick crosses 1 seam and is intercepted by Lina."
+  }
+
+  click_square(tab, 6, 1)
+  expect heading(tab) == "Lina intercepts"
+}
+
+test "a second tap makes a kick just if it means the same one as the first" {
+  set_time_limit(120s)
+  tab = jo_stays_put(is_phone: true)
+  for (x, y, words) in [
+    (2, 5, "This kick is intercepted by Pip."),  // This is Gus, whom no pass reaches.
+    (1, 3, "This kick crosses 1 seam and reaches Fern."),
+    (4, 3, "This kick is intercepted by Pip."),  // This is Lina.
+  ] {
+    tap_square(tab, x, y)
+    expect caption(tab) == "{words} Tap again to do it." and last_move(tab) == :stay_put
+  }
+
+  tap_square(tab, 2, 5)
+  expect heading(tab) == "Pip intercepts"
+}
+
+test "a key does nothing while Alt or Ctrl is held, and Space makes the kick" {
+  set_time_limit(120s)
+  tab = jo_stays_put()
+  for key in ["alt+up", "ctrl+right"] {
+    press_on_field(tab, [key])
+    expect caption(tab) == "" and tab.count(css(".key-cursor")) == 0
+  }
+
+  press_on_field(tab, ["right", "ctrl+enter"])
+  expect caption(tab) == "This kick crosses 1 seam and reaches Fern."
+  expect last_move(tab) == :stay_put
+  press_on_field(tab, ["space"])
+  expect advice(tab) == "Fern has no shot yet. Get ready for the next pass, or stand firm."
+}

@@ -70,6 +70,35 @@ test "an interception hands the attack over" {
   expect heading(tab) == "Blues: move a child" and tab.is_visible("4 kicks left")
 }
 
+test "a kick that hits a coat is forecast, and scores nothing" {
+  tab = start_with_friend("Doughnut")
+  expect advice(tab) == "Pick a teammate of Fern's, and run to where a pass can find them."
+  choose(tab, "Stay put")
+  expect advice(tab) == "Aim at a teammate, or at any copy of one."
+  tab.hover("Kick up right: coat")
+  expect caption(tab) == "This kick crosses 1 seam and hits a coat."
+  choose(tab, "Kick up right: coat")
+  expect heading(tab) == "It hit a coat" and scores(tab) == ["0", "0"]
+}
+
+test "a kick that reaches nobody is forecast, and scores nothing" {
+  tab = start_with_friend("Sideways Klein")
+  run_to(tab, "Gus", 1, 5)
+  tab.hover("Kick up right: nobody")
+  expect caption(tab) == "This kick crosses 3 seams and reaches nobody."
+  choose(tab, "Kick up right: nobody")
+  expect heading(tab) == "Nobody there" and scores(tab) == ["0", "0"]
+}
+
+test "a first goal can be scored by the buttons alone" {
+  tab = start_with_friend("Sideways Klein")
+  for button in ["Stay put", "Kick down: to Jo"] { choose(tab, button) }
+  expect advice(tab) == "Jo has 1 shot. Get a defender on or beside each gold line."
+  for button in ["Stand firm", "Stay put", "Kick up left: goal!"] { choose(tab, button) }
+  expect heading(tab) == "Jo scores!"
+  expect tab.texts(css(".replay header p span")) == ["2 kicks, 2 seams, 10 squares"]
+}
+
 test "a goal goes on the scoreboard" {
   tab = start_with_friend("Klein bottle")
   score_with_jo(tab)

@@ -84,6 +84,7 @@ test "a cup that's won early leaves its other cells empty, and none of them curr
   (attacks, result, reds, blues) = each(cases)
   tab = open_cup(attacks)
   expect heading(tab) == result and rows(tab) == [reds, blues]
+  expect advice(tab) == "Fetch your coats, or try another gluing."
   expect tab.count(css(".cup-card [aria-current]")) == 0
   expect tab.texts(css(".controls button")) == ["Play again"]
 }

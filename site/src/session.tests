@@ -3,7 +3,8 @@ import test_tabs { BrowserTab, becomes_true, css, open_tab, wait }
 import ./rules/position { Run }
 import ./rules/threats { open_shots }
 import ./steps {
-  choose, click_square, heading, open_saved, run_to, scores, stage_of_match, stands_on, start,
+  advice, choose, click_square, heading, open_saved, run_to, scores, stage_of_match, stands_on,
+  start,
 }
 import ./commentary
 
@@ -35,6 +36,20 @@ test "the page attacks by itself, and its children can't be picked" {
   expect tab.is_visible("3 kicks left")
   tab.click("Fern")
   expect tab.count(css(".runner.picked")) == 1
+}
+
+test "while the page thinks, the advice says whether it's defending or attacking" {
+  tab = start("Doughnut", "Easy")
+  choose(tab, "Stay put")
+  tab.click("Kick up: to Fern")
+  expect becomes_true(2s, () => heading(tab) == "The Blues are thinking…")
+  expect advice(tab) == "The page is checking your shots, the long way round too."
+
+  expect becomes_true(5s, () => heading(tab) == "Reds: move a child")
+  for button in ["Stay put", "Kick right: cut out"] { choose(tab, button) }
+  tab.click("Play on")
+  expect becomes_true(2s, () => heading(tab) == "The Blues are thinking…")
+  expect advice(tab) == "The page is attacking. You place a defender after each pass."
 }
 
 test "the page waits while a new match is considered, and goes on if the old one is resumed" {
