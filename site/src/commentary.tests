@@ -3,7 +3,7 @@ import random { Rng }
 import ./chalk { passes_to_trace }
 import ./rules/field { Direction, Gluing, Square, height, width }
 import ./rules/helpers { cup_after, played, safe_moves, miss }
-import ./rules/threats { open_shots, shot_toward }
+import ./rules/threats { open_shots, line_toward }
 
 // Both teams run at random, and the attackers keep the ball until they have one kick left.
 fn play_to_last_turn(gluing: Gluing, edit rng: Rng) -> Game {
@@ -79,7 +79,7 @@ fn lined_up(gluing: Gluing, edit rng: Rng) -> Position {
     everyone = [fern, front, jo, squares[1], squares[2], squares[3]]
     position = Position.arranged(gluing, :fern, everyone) else continue
     from_back = position.held_by(if fern == back { :fern } else { :jo })
-    if shot_toward(from_back, direction) is not none { return position }
+    if line_toward(from_back, direction) is not none { return position }
   }
 }
 

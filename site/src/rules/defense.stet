@@ -3,7 +3,7 @@ import ./field { Direction, Square }
 import ./goal
 import ./pass { kick, longest_pass, obstacle }
 import ./position { Position, Run }
-import ./threats { can_be_taken, is_real_shot, shots }
+import ./threats { can_be_taken, is_real_shot, lines_to_goal }
 
 // No defender can get between the goal and a child who stands right in front of the box.
 const cost_of_point_blank = 15
@@ -11,7 +11,7 @@ const cost_of_point_blank = 15
 // Returns none to leave everyone where they are. Each placement is judged by playing out every kick
 // to its end, so a wrapped shot counts for exactly as much as a direct one.
 pub fn place_defender(position: Position) -> Run? {
-  spec shots_left = shots(placed(position, result)).size
+  spec lines_left = lines_to_goal(placed(position, result)).size
   claim if result is some(run) { is_defender_run(position, run) }
 
   // If the attackers can then score, they could after standing firm or any other run.
@@ -21,11 +21,11 @@ pub fn place_defender(position: Position) -> Run? {
     if is_beaten and is_defender_run(position, run) { can_score(position.after(run)) }
   }
 
-  // No choice that's as safe would leave fewer shots.
-  claim if is_beaten or not can_score(position) { shots_left <= shots(position).size }
+  // No choice that's as safe would leave fewer lines to the goal, decoys included.
+  claim if is_beaten or not can_score(position) { lines_left <= lines_to_goal(position).size }
   claim every run: Run {
     if is_defender_run(position, run) and (is_beaten or not can_score(position.after(run))) {
-      shots_left <= shots(position.after(run)).size
+      lines_left <= lines_to_goal(position.after(run)).size
     }
   }
 
@@ -33,14 +33,14 @@ pub fn place_defender(position: Position) -> Run? {
   runs = position.runs(position.defenders())
   for i, run in runs {
     invariant least.0 == can_score(placed(position, best))
-    invariant least.1 == shots(placed(position, best)).size
+    invariant least.1 == lines_to_goal(placed(position, best)).size
     invariant every tried in runs[..i] {
       if least.0 { can_score(position.after(tried)) }
     }
 
     invariant every tried in runs[..i] {
       if least.0 or not can_score(position.after(tried)) {
-        least.1 <= shots(position.after(tried)).size
+        least.1 <= lines_to_goal(position.after(tried)).size
       }
     }
 
@@ -54,21 +54,22 @@ pub fn place_defender(position: Position) -> Run? {
   best
 }
 
-// If any defender could close every shot, the next turn doesn't score, whoever runs in it.
+// If any defender could close every line, the next turn doesn't score, whoever runs in it.
 pub proof fn saves_what_it_can(position: Position, save: Run, run: Run, direction: Direction) {
-  require is_defender_run(position, save) and shots(position.after(save)).is_empty()
+  require is_defender_run(position, save) and lines_to_goal(position.after(save)).is_empty()
 
   spec defended = placed(position, place_defender(position))
 
   require run.child.team == defended.attackers() and defended.allows(run)
 
-  claim shots(defended).is_empty() and kick(defended.after(run), direction).ending != :scored
+  claim lines_to_goal(defended).is_empty()
+    and kick(defended.after(run), direction).ending != :scored
 
   threats.no_shot_is_missed(defended, run, direction)
 }
 
 // If a run or standing firm would stop every goal, the next turn doesn't score, even if that save
-// leaves shots on the list because both teammates stand in them.
+// leaves a decoy.
 pub proof fn is_not_decoyed(position: Position, save: Run?, run: Run, direction: Direction) {
   require if save is some(saving_run) { is_defender_run(position, saving_run) }
   require is_safe(placed(position, save))
@@ -121,15 +122,15 @@ spec fn placed(position: Position, choice: Run?) -> Position {
   if choice is some(run) and position.allows(run) { position.after(run) } else { position }
 }
 
-// Stopping a goal matters most, and then how many shots are left. The rest only breaks ties.
+// Stopping a goal matters most, and then how many lines are left. The rest only breaks ties.
 fn danger(position: Position) -> (Bool, Int, Int) {
-  (can_score(position), shots(position).size, exposure(position))
+  (can_score(position), lines_to_goal(position).size, exposure(position))
 }
 
 pub fn can_score(position: Position) -> Bool {
   claim result == not is_safe(position)
 
-  lines = shots(position)
+  lines = lines_to_goal(position)
   prove every direction: Direction {
     lines.has(direction) or not is_real_shot(position, direction)
   } by {

@@ -3,7 +3,7 @@ import ./defense { can_score, is_defender_run, is_safe }
 import ./field { Direction }
 import ./pass { choices, kick }
 import ./position { Position, Run }
-import ./threats { is_real_shot, shot_toward }
+import ./threats { is_real_shot, line_toward }
 
 // There's no shot yet, some first turn makes one, and no first turn makes a goal certain.
 pub spec fn is_fair(start: Position) -> Bool {
@@ -130,7 +130,7 @@ fn cuts_every_line(position: Position, run: Run) -> Bool {
 
   if run.child.team != position.defenders() or not position.allows(run) { return false }
   after = position.after(run)
-  if Direction.all.any(direction => shot_toward(after, direction) is not none) { return false }
+  if Direction.all.any(direction => line_toward(after, direction) is not none) { return false }
   prove every direction: Direction { not is_real_shot(after, direction) } by {
     threats.no_shot_without_line(after, direction)
   }

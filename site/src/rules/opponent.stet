@@ -5,7 +5,7 @@ import ./defense { can_score, is_defender_run, is_safe, place_defender }
 import ./game { Game, Move }
 import ./pass { Pass, choices, kick, scoring_kicks }
 import ./position { Position, Run }
-import ./threats { can_be_taken, shots }
+import ./threats { can_be_taken, lines_to_goal }
 
 // An easy opponent looks for any shot, a fair one for the most shots, and a hard one for shots that
 // no defender can close in time.
@@ -100,7 +100,7 @@ fn worth(pass: Pass, skill: Skill) -> Int {
 }
 
 fn promise(position: Position, skill: Skill) -> Int {
-  open = shots(position).count(direction => can_be_taken(position, direction))
+  open = lines_to_goal(position).count(direction => can_be_taken(position, direction))
   match skill {
     :easy => min(open, 1)
     :fair => open

@@ -1,5 +1,9 @@
-// The shots that the defenders have to close. The attackers move a child before they kick, so a
-// shot counts even while a teammate is standing in its way.
+// What the defenders have to close. The attackers may move a child before they kick, so a teammate
+// who stands in the way doesn't stop a kick from being a threat.
+//
+// - A *line to the goal* has nothing in its way but teammates.
+// - A *shot* is a line that would score after one allowed run by a teammate.
+// - A *decoy* is a line that has both teammates in its way, so it isn't a shot.
 import ./field { Direction, Square }
 import ./pass { Pass, kick, longest_pass, obstacle }
 import ./position { Position, Run }
@@ -17,19 +21,19 @@ fn can_be_cleared(position: Position, square: Square) -> Bool {
   ending is :received(child) and child != position.holder
 }
 
-spec fn is_open(position: Position, direction: Direction, length: Int) -> Bool {
+spec fn is_line_to_goal(position: Position, direction: Direction, length: Int) -> Bool {
   obstacle(position, position.ahead(direction, length)) == :scored
     and every steps in 1..length { can_be_cleared(position, position.ahead(direction, steps)) }
 }
 
-pub fn shot_toward(position: Position, direction: Direction) -> Pass? {
+pub fn line_toward(position: Position, direction: Direction) -> Pass? {
   claim (result is none)
-    == every length in 1..=longest_pass { not is_open(position, direction, length) }
-  claim if result is some(shot) {
-    shot.position == position
-      and shot.direction == direction
-      and shot.ending == :scored
-      and is_open(position, direction, shot.length)
+    == every length in 1..=longest_pass { not is_line_to_goal(position, direction, length) }
+  claim if result is some(line) {
+    line.position == position
+      and line.direction == direction
+      and line.ending == :scored
+      and is_line_to_goal(position, direction, line.length)
   }
 
   for length in 1..=longest_pass {
@@ -44,17 +48,16 @@ pub fn shot_toward(position: Position, direction: Direction) -> Pass? {
   none
 }
 
-// The page's own list. It includes decoys, which have both teammates in their way, so it isn't for
-// showing.
-pub fn shots(position: Position) -> List<Direction> {
+// The page defends by this list. It includes decoys, so it isn't for showing.
+pub fn lines_to_goal(position: Position) -> List<Direction> {
   claim every direction: Direction {
-    result.has(direction) == (shot_toward(position, direction) is not none)
+    result.has(direction) == (line_toward(position, direction) is not none)
   }
 
   claim result.size
-    == Direction.all.count(direction => shot_toward(position, direction) is not none)
+    == Direction.all.count(direction => line_toward(position, direction) is not none)
 
-  Direction.all.filter(direction => shot_toward(position, direction) is not none)
+  Direction.all.filter(direction => line_toward(position, direction) is not none)
 }
 
 // The kicks that the child with the ball could score with, after one allowed run by a teammate.
@@ -76,7 +79,7 @@ spec fn scores_after(position: Position, run: Run, direction: Direction) -> Bool
 pub fn open_shots(position: Position) -> List<Pass> {
   claim result.map(shot => shot.direction) == real_shots(position)
   claim every shot in result {
-    shot_toward(position, shot.direction) == shot and is_real_shot(position, shot.direction)
+    line_toward(position, shot.direction) == shot and is_real_shot(position, shot.direction)
   }
 
   var found = List<Pass>()
@@ -84,7 +87,7 @@ pub fn open_shots(position: Position) -> List<Pass> {
     invariant found.map(shot => shot.direction)
       == Direction.all[..i].filter(tried => is_real_shot(position, tried))
 
-    line = shot_toward(position, direction) else {
+    line = line_toward(position, direction) else {
       proof no_shot_without_line(position, direction)
       continue
     }
@@ -95,7 +98,7 @@ pub fn open_shots(position: Position) -> List<Pass> {
   found
 }
 
-// Whether some run lets a kick score. One run can't take both teammates out of a shot's way.
+// Whether some run lets a kick score. One run can't take both teammates out of a line's way.
 pub fn can_be_taken(position: Position, direction: Direction) -> Bool {
   claim result == is_real_shot(position, direction)
 
@@ -103,16 +106,16 @@ pub fn can_be_taken(position: Position, direction: Direction) -> Bool {
     .any(run => kick(position.after(run), direction).ending == :scored)
 }
 
-// Whichever attacker runs, a kick that then scores was among the shots, however many seams it
-// crosses. It goes in just where that shot ends.
+// Whichever attacker runs, a kick that then scores was among the lines to the goal, however many
+// seams it crosses. It goes in just where that line ends.
 pub proof fn no_shot_is_missed(position: Position, run: Run, direction: Direction) {
   require run.child.team == position.attackers() and position.allows(run)
 
   spec moved = position.after(run)
   spec pass = kick(moved, direction)
-  claim if pass.ending == :scored { shots(position).has(direction) }
+  claim if pass.ending == :scored { lines_to_goal(position).has(direction) }
   claim if pass.ending == :scored {
-    shot_toward(position, direction) == Pass { ..pass, position }
+    line_toward(position, direction) == Pass { ..pass, position }
   }
 
   if pass.ending == :scored {
@@ -124,7 +127,7 @@ pub proof fn no_shot_is_missed(position: Position, run: Run, direction: Directio
     }
 
     only_a_teammate_moves(position, run, pass.last_square())
-    prove is_open(position, direction, pass.length)
+    prove is_line_to_goal(position, direction, pass.length)
   }
 }
 
@@ -176,7 +179,7 @@ proof fn stays_clear(position: Position, run: Run, square: Square) {
 }
 
 pub proof fn no_shot_without_line(position: Position, direction: Direction) {
-  require shot_toward(position, direction) is none
+  require line_toward(position, direction) is none
 
   claim every run: Run { not scores_after(position, run, direction) } by {
     if run.child.team == position.attackers() and position.allows(run) {
