@@ -9,7 +9,7 @@ import ./rules/game { Game }
 import ./rules/pass { Pass, choices, kick, obstacle, pass_to, scoring_kicks }
 import ./rules/position { Position, Run }
 import ./rules/teams { Child }
-import ./rules/threats { open_shots }
+import ./rules/threats { shots }
 
 pub fn previewed(game: Game, preview: Intent?) -> Position {
   if preview is some(:run(run)) { game.position.after(run) } else { game.position }
@@ -44,13 +44,13 @@ pub view RunMarks(game: Game, picked: Child?, preview: Intent?) {
   runner = picked else return
 
   for run in shortest_runs(position, runner) key (run.dx, run.dy) {
-    is_open = not game.is_last_turn() and pass_to(position.after(run), runner) is not none
+    can_take_pass = not game.is_last_turn() and pass_to(position.after(run), runner) is not none
     spot = middle_of(position.landing(run).point())
     <circle
       class="landing"
-      class.open={is_open}
+      class.open={can_take_pass}
       transform={spot.translation()}
-      r={if is_open { 0.22 } else { 0.09 }}
+      r={if can_take_pass { 0.22 } else { 0.09 }}
     />
   }
 
@@ -102,7 +102,7 @@ pub fn passes_to_trace(game: Game, preview: Intent?) -> List<Pass> {
 
   // A defender sees the shots that their run would leave.
   claim if game.phase == :defending and preview is some(:run(run)) {
-    result == open_shots(game.position.after(run))
+    result == shots(game.position.after(run))
   }
 
   // An attacker's run shows the kicks that would then score. Only if there are none does it show
@@ -113,13 +113,13 @@ pub fn passes_to_trace(game: Game, preview: Intent?) -> List<Pass> {
       and pass_to(after, run.child) is not none
       and game.kicks_left() > 1
     gold_lines(result)
-      == if is_for_runner { open_shots(after.held_by(run.child)) } else { scoring_kicks(after) }
+      == if is_for_runner { shots(after.held_by(run.child)) } else { scoring_kicks(after) }
   }
 
   position = game.position
   match preview {
     some(:kick(direction)) => aimed_lines(position, direction)
-    some(:run(run)) if game.phase == :defending => open_shots(position.after(run))
+    some(:run(run)) if game.phase == :defending => shots(position.after(run))
     some(:run(run)) => prospects(game, run)
     else => game.shots_on_offer()
   }
@@ -129,9 +129,9 @@ spec fn gold_lines(passes: [Pass]) -> [Pass] { passes.filter(pass => pass.ending
 
 proof fn shots_are_gold(position: Position) {
   claim gold_lines(scoring_kicks(position)) == scoring_kicks(position)
-  claim gold_lines(open_shots(position)) == open_shots(position)
+  claim gold_lines(shots(position)) == shots(position)
 
-  filter_all(open_shots(position), pass => pass.ending == :scored)
+  filter_all(shots(position), pass => pass.ending == :scored)
 }
 
 // The last count in a run's words is the number of gold lines. With no count, there are none.
@@ -147,13 +147,13 @@ pub proof fn words_count_the_gold_lines(game: Game, run: Run, words: Str) {
   spec after = game.position.after(run)
   shots_are_gold(after)
   if game.phase == :defending {
-    prove count == open_shots(after).size
+    prove count == shots(after).size
     prove words.ends_with(" {shot_count(count)}.")
   } else if not scoring_kicks(after).is_empty() or game.kicks_left() == 1 {
     prove count == scoring_kicks(after).size
     prove words.ends_with(" {shot_count(count)}.")
   } else if pass_to(after, run.child) is not none {
-    prove count == open_shots(after.held_by(run.child)).size
+    prove count == shots(after.held_by(run.child)).size
     prove words.ends_with(" {shot_count(count)}.")
   } else {
     prove count == 0
@@ -191,5 +191,5 @@ fn prospects(game: Game, run: Run) -> List<Pass> {
   proof shots_are_gold(position.held_by(run.child))
   if not goals.is_empty() { return goals }
   pass = pass_to(position, run.child) else return []
-  if game.is_last_turn() { [pass] } else { [pass] + open_shots(position.held_by(run.child)) }
+  if game.is_last_turn() { [pass] } else { [pass] + shots(position.held_by(run.child)) }
 }

@@ -5,7 +5,7 @@ import ./rules/defense { is_safe_from_staying }
 import ./rules/game { Game, Goal }
 import ./rules/pass { Pass, choices, kick, pass_to, scoring_kicks }
 import ./rules/position { Position, Run, longest_run }
-import ./rules/threats { open_shots, real_shots }
+import ./rules/threats { shot_directions, shots }
 
 pub fn headline(game: Game) -> Text {
   if game.result() is some(result) { return final_score(game, result) }
@@ -41,8 +41,8 @@ fn verdict(pass: Pass) -> Text {
 }
 
 pub fn advice(game: Game) -> Text {
-  // The defenders are told of just the shots that can be taken.
-  spec count = real_shots(game.position).size
+  // The defenders are told of every shot, and of no decoy.
+  spec count = shot_directions(game.position).size
   claim if game.phase == :defending {
     result.starts_with("{game.position.holder.label} has {shot_count(count)}")
   }
@@ -59,19 +59,20 @@ pub fn advice(game: Game) -> Text {
   }
 
   holder = game.position.holder.label
-  open = game.shots_on_offer().size
-  can_score = choices(game.position).any(pass => pass.ending == :scored)
+  offered = game.shots_on_offer().size
+  scores_from_here = choices(game.position).any(pass => pass.ending == :scored)
   match game.phase {
-    :running if can_score => "{holder} can score from here. Stay put, and kick along a gold line."
-    :running if open > 0 =>
+    :running if scores_from_here =>
+      "{holder} can score from here. Stay put, and kick along a gold line."
+    :running if offered > 0 =>
       "{holder} has a shot! First move a teammate, and leave the gold line clear."
-    :kicking(_) if can_score => "{holder} can score. Kick along a gold line."
+    :kicking(_) if scores_from_here => "{holder} can score. Kick along a gold line."
     :running | :kicking(_) if game.kicks_left() == 1 =>
       "This is the last kick, and {holder} has no shot as things stand."
     :running => "Pick a teammate of {holder}'s, and run to where a pass can find them."
     :kicking(_) => "Aim at a teammate, or at any copy of one."
-    :defending if open > 0 =>
-      "{holder} has {open.with_noun("shot", "shots")}. Get a defender on or beside each gold line."
+    :defending if offered > 0 =>
+      "{holder} has {shot_count(offered)}. Get a defender on or beside each gold line."
     :defending => "{holder} has no shot yet. Get ready for the next pass, or stand firm."
     :attack_over if game.is_over() => "Fetch your coats, or try another gluing."
     :attack_over => "It's the {game.next_attackers().label}' turn to attack."
@@ -96,14 +97,14 @@ pub fn tally(goal: Goal) -> Text {
 // Says what would come of the move that's being pointed at.
 pub fn forecast(game: Game, intent: Intent) -> Text {
   claim if game.phase == :defending and intent is :run(run) and game.allows(:run(run)) {
-    result.ends_with(" {shot_count(real_shots(game.position.after(run)).size)}.")
+    result.ends_with(" {shot_count(shot_directions(game.position.after(run)).size)}.")
   }
 
   // An attacker whose run would give up the shot is told so first.
   claim if game.phase == :running
       and intent is :run(run)
       and game.allows(:run(run))
-      and not real_shots(game.position).is_empty()
+      and not shot_directions(game.position).is_empty()
       and scoring_kicks(game.position.after(run)).is_empty() {
     result.starts_with("With {run.child.label} here, {game.position.holder.label} has no shot.")
   }
@@ -112,7 +113,7 @@ pub fn forecast(game: Game, intent: Intent) -> Text {
   match intent {
     :pick(child) => "{child.label} can run up to {longest_run} steps."
     :run(run) if run.child.team == position.attackers() => attacking_forecast(game, run)
-    :run(run) => holder_forecast(position, run, open_shots(position.after(run)).size)
+    :run(run) => holder_forecast(position, run, shots(position.after(run)).size)
     :kick(direction) => pass_forecast(kick(position, direction), game.is_last_turn())
     :mistake(mistake) => explanation(mistake)
   }
@@ -125,7 +126,7 @@ fn attacking_forecast(game: Game, run: Run) -> Text {
   if goals > 0 or game.is_last_turn() { return about_holder }
 
   about_runner = runner_forecast(position, run)
-  if open_shots(position).is_empty() { about_runner } else { "{about_holder} {about_runner}" }
+  if shots(position).is_empty() { about_runner } else { "{about_holder} {about_runner}" }
 }
 
 fn holder_forecast(position: Position, run: Run, count: Int) -> Text {
@@ -134,13 +135,13 @@ fn holder_forecast(position: Position, run: Run, count: Int) -> Text {
 
 fn runner_forecast(position: Position, run: Run) -> Text {
   claim if pass_to(position.after(run), run.child) is not none {
-    result.ends_with(" {shot_count(real_shots(position.after(run).held_by(run.child)).size)}.")
+    result.ends_with(" {shot_count(shot_directions(position.after(run).held_by(run.child)).size)}.")
   }
 
   after = position.after(run)
   if pass_to(after, run.child) is none { return "No pass can reach {run.child.label} here." }
 
-  count = open_shots(after.held_by(run.child)).size
+  count = shots(after.held_by(run.child)).size
   "{run.child.label} can take a pass here, and would have {shot_count(count)}."
 }
 

@@ -3,7 +3,7 @@ import random { Rng }
 import ./chalk { passes_to_trace }
 import ./rules/field { Direction, Gluing, Square, height, width }
 import ./rules/helpers { cup_after, played, safe_moves, miss }
-import ./rules/threats { open_shots, line_toward }
+import ./rules/threats { shots, line_toward }
 
 // Both teams run at random, and the attackers keep the ball until they have one kick left.
 fn play_to_last_turn(gluing: Gluing, edit rng: Rng) -> Game {
@@ -20,7 +20,7 @@ test "the last turn's forecasts say what playing it does" (gluing: Gluing, seed:
   var rng = random.new(seed)
   game = play_to_last_turn(gluing, edit rng)
   kicker = game.position.holder.label
-  var can_score = false
+  var has_shot = false
   for run in game.position.runs(:red) {
     after_run = played(game, :run(run))
     var goals = 0
@@ -33,13 +33,14 @@ test "the last turn's forecasts say what playing it does" (gluing: Gluing, seed:
 
     expect forecast(game, :run(run))
       == "With {run.child.label} here, {kicker} has {spelled(goals)}."
-    if goals > 0 { can_score = true }
+    if goals > 0 { has_shot = true }
   }
 
   stayed = played(game, :stay_put)
-  is_clear = Direction.all.any(direction => played(stayed, :kick(direction)).score(:red) > 0)
-  expect advice(game).starts_with("{kicker} can score from here.") == is_clear
-  expect advice(game).starts_with("{kicker} has a shot!") == (can_score and not is_clear)
+  scores_from_here =
+    Direction.all.any(direction => played(stayed, :kick(direction)).score(:red) > 0)
+  expect advice(game).starts_with("{kicker} can score from here.") == scores_from_here
+  expect advice(game).starts_with("{kicker} has a shot!") == (has_shot and not scores_from_here)
 }
 
 fn spelled(count: Int) -> Text {
@@ -57,12 +58,12 @@ test "the defenders are told of as many shots as are drawn" (position: Position,
     :received(receiver) = pass.ending else continue
     game = played(kicking, :kick(pass.direction))
     expect headline(game) == "Blues: place a defender"
-    drawn = open_shots(game.position).size
+    drawn = shots(game.position).size
     expect advice(game).starts_with("{receiver.label} has {spelled(drawn)}")
 
     runs = game.position.runs(:blue)
     run = runs[Int(choice) % runs.size]
-    left = open_shots(played(game, :run(run)).position).size
+    left = shots(played(game, :run(run)).position).size
     expect forecast(game, :run(run))
       == "With {run.child.label} here, {receiver.label} has {spelled(left)}."
   }
@@ -120,21 +121,21 @@ test "all through an attack, the words and gold lines match a model" (gluing: Gl
   var game = Game.starting_at(lined_up(gluing, edit rng))
   while game.team_to_move() is some(team) {
     position = game.position
-    open = if game.phase is :kicking(_) {
+    offered = if game.phase is :kicking(_) {
       goals_now(position)
     } else {
       goals_after_any_run(position)
     }
 
-    expect gold(game, none) == open
+    expect gold(game, none) == offered
 
     (said, holder) = (advice(game), position.holder.label)
     expect match game.phase {
-      :defending => said.starts_with("{holder} has {spelled(open.size)}")
+      :defending => said.starts_with("{holder} has {spelled(offered.size)}")
       :running if not goals_now(position).is_empty() =>
         said == "{holder} can score from here. Stay put, and kick along a gold line."
-      :running => said.starts_with("{holder} has a shot!") == (open.size > 0)
-      else => said.starts_with("{holder} can score.") == (open.size > 0)
+      :running => said.starts_with("{holder} has a shot!") == (offered.size > 0)
+      else => said.starts_with("{holder} can score.") == (offered.size > 0)
     }
 
     for run in position.runs(team) {

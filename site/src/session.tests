@@ -1,7 +1,7 @@
 import json
 import test_tabs { BrowserTab, becomes_true, css, open_tab, wait }
 import ./rules/position { Run }
-import ./rules/threats { open_shots }
+import ./rules/threats { shots }
 import ./steps {
   advice, choose, click_square, heading, open_saved, run_to, scores, stage_of_match, stands_on,
   start,
@@ -74,7 +74,7 @@ test "at every skill and on every gluing, one of the page's children closes two 
   // Jo takes a pass on (10, 3), and Pip stands between her and the goal.
   moves: List<Move> = [:run(Run { child: :jo, dx: 1, dy: 2 }), :kick(:left)]
   before = History { gluing: each(Gluing.all), skill: each(Skill.all), moves }
-  expect open_shots(before.game().position).count(shot => shot.seams() > 0) == 2
+  expect shots(before.game().position).count(shot => shot.seams() > 0) == 2
 
   tab = open_saved(json.encode(before))
   tab.set_frame_rate(4)

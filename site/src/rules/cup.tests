@@ -1,4 +1,4 @@
-import ./defense { can_score }
+import ./defense { has_shot }
 import ./helpers { arrange, at, verdict_by_playing, verdict_of }
 import ./teams { Child }
 
@@ -11,7 +11,7 @@ test "cups 1 to 100 have fair line-ups, which vary widely" {
     expect Set.of(starts).size == 4
     for start in starts {
       expect start.square_of(:lina) == at(4, 3) and start.square_of(:pip) == at(8, 3)
-      expect verdict_of(start, can_score) == :fair
+      expect verdict_of(start, has_shot) == :fair
       seen.add(start)
     }
   }

@@ -3,7 +3,7 @@ import ./field { Direction, Square }
 import ./goal
 import ./pass { kick, longest_pass, obstacle }
 import ./position { Position, Run }
-import ./threats { can_be_taken, is_real_shot, lines_to_goal }
+import ./threats { can_be_taken, is_shot, lines_to_goal }
 
 // No defender can get between the goal and a child who stands right in front of the box.
 const cost_of_point_blank = 15
@@ -15,16 +15,16 @@ pub fn place_defender(position: Position) -> Run? {
   claim if result is some(run) { is_defender_run(position, run) }
 
   // If the attackers can then score, they could after standing firm or any other run.
-  spec is_beaten = can_score(placed(position, result))
-  claim if is_beaten { can_score(position) }
+  spec is_beaten = has_shot(placed(position, result))
+  claim if is_beaten { has_shot(position) }
   claim every run: Run {
-    if is_beaten and is_defender_run(position, run) { can_score(position.after(run)) }
+    if is_beaten and is_defender_run(position, run) { has_shot(position.after(run)) }
   }
 
   // No choice that's as safe would leave fewer lines to the goal, decoys included.
-  claim if is_beaten or not can_score(position) { lines_left <= lines_to_goal(position).size }
+  claim if is_beaten or not has_shot(position) { lines_left <= lines_to_goal(position).size }
   claim every run: Run {
-    if is_defender_run(position, run) and (is_beaten or not can_score(position.after(run))) {
+    if is_defender_run(position, run) and (is_beaten or not has_shot(position.after(run))) {
       lines_left <= lines_to_goal(position.after(run)).size
     }
   }
@@ -32,14 +32,14 @@ pub fn place_defender(position: Position) -> Run? {
   var best: Run? = none, least = danger(position)
   runs = position.runs(position.defenders())
   for i, run in runs {
-    invariant least.0 == can_score(placed(position, best))
+    invariant least.0 == has_shot(placed(position, best))
     invariant least.1 == lines_to_goal(placed(position, best)).size
     invariant every tried in runs[..i] {
-      if least.0 { can_score(position.after(tried)) }
+      if least.0 { has_shot(position.after(tried)) }
     }
 
     invariant every tried in runs[..i] {
-      if least.0 or not can_score(position.after(tried)) {
+      if least.0 or not has_shot(position.after(tried)) {
         least.1 <= lines_to_goal(position.after(tried)).size
       }
     }
@@ -124,16 +124,15 @@ spec fn placed(position: Position, choice: Run?) -> Position {
 
 // Stopping a goal matters most, and then how many lines are left. The rest only breaks ties.
 fn danger(position: Position) -> (Bool, Int, Int) {
-  (can_score(position), lines_to_goal(position).size, exposure(position))
+  (has_shot(position), lines_to_goal(position).size, exposure(position))
 }
 
-pub fn can_score(position: Position) -> Bool {
+// Whether the child with the ball has a shot. A decoy doesn't count.
+pub fn has_shot(position: Position) -> Bool {
   claim result == not is_safe(position)
 
   lines = lines_to_goal(position)
-  prove every direction: Direction {
-    lines.has(direction) or not is_real_shot(position, direction)
-  } by {
+  prove every direction: Direction { lines.has(direction) or not is_shot(position, direction) } by {
     if not lines.has(direction) { threats.no_shot_without_line(position, direction) }
   }
 

@@ -1,9 +1,9 @@
 // Whether an attack starts as a contest, in which either team's good play can pay off.
-import ./defense { can_score, is_defender_run, is_safe }
+import ./defense { has_shot, is_defender_run, is_safe }
 import ./field { Direction }
 import ./pass { choices, kick }
 import ./position { Position, Run }
-import ./threats { is_real_shot, line_toward }
+import ./threats { is_shot, line_toward }
 
 // There's no shot yet, some first turn makes one, and no first turn makes a goal certain.
 pub spec fn is_fair(start: Position) -> Bool {
@@ -47,9 +47,9 @@ pub spec fn has_a_save(position: Position) -> Bool {
 pub fn is_a_contest(start: Position) -> Bool {
   claim result == is_fair(start)
 
-  if can_score(start) { return false }
+  if has_shot(start) { return false }
   received = first_passes(start)
-  received.any(next => can_score(next)) and all_have_saves(received)
+  received.any(next => has_shot(next)) and all_have_saves(received)
 }
 
 // A line-up is only drawn to be fair after a run. With none, a teammate may be left standing on the
@@ -110,11 +110,11 @@ fn all_have_saves(positions: [Position]) -> Bool {
   // The positions are much alike, so a run that saved one of them is tried first on the next.
   var saves = List<Run>()
   for position in positions {
-    if saves.any(run => cuts_every_line(position, run)) or not can_score(position) { continue }
+    if saves.any(run => cuts_every_line(position, run)) or not has_shot(position) { continue }
     runs = position.runs(position.defenders())
     if runs.first_where(run => cuts_every_line(position, run)) is some(save) {
       saves.insert(0, save)
-    } else if runs.all(run => can_score(position.after(run))) {
+    } else if runs.all(run => has_shot(position.after(run))) {
       return false
     }
   }
@@ -131,7 +131,7 @@ fn cuts_every_line(position: Position, run: Run) -> Bool {
   if run.child.team != position.defenders() or not position.allows(run) { return false }
   after = position.after(run)
   if Direction.all.any(direction => line_toward(after, direction) is not none) { return false }
-  prove every direction: Direction { not is_real_shot(after, direction) } by {
+  prove every direction: Direction { not is_shot(after, direction) } by {
     threats.no_shot_without_line(after, direction)
   }
 

@@ -9,7 +9,7 @@ import ./line_up
 import ./pass { Pass, are_linked, is_picked_up, kick, scoring_kicks }
 import ./position { Position, Run }
 import ./teams { Child, Team }
-import ./threats { open_shots }
+import ./threats { shots }
 
 pub const kicks_per_attack = 4
 pub const goals_to_win = 3
@@ -184,10 +184,10 @@ pub fn Game.shots_on_offer(self) -> List<Pass> {
   claim if @phase is :kicking(_) {
     result == scoring_kicks(@position)
   } else {
-    result == open_shots(@position)
+    result == shots(@position)
   }
 
-  if @phase is :kicking(_) { scoring_kicks(@position) } else { open_shots(@position) }
+  if @phase is :kicking(_) { scoring_kicks(@position) } else { shots(@position) }
 }
 
 // Before the attackers' run, no shot is left out that it could make good.
@@ -201,10 +201,10 @@ pub proof fn offers_every_shot(game: Game, run: Run, direction: Direction) {
   claim game.shots_on_offer().has(Pass { ..shot, position: game.position })
 
   threats.no_shot_is_missed(game.position, run, direction)
-  prove threats.is_real_shot(game.position, direction)
-  prove threats.real_shots(game.position).has(direction)
-  prove any offered in open_shots(game.position) { offered.direction == direction }
-  prove open_shots(game.position).has(Pass { ..shot, position: game.position })
+  prove threats.is_shot(game.position, direction)
+  prove threats.shot_directions(game.position).has(direction)
+  prove any offered in shots(game.position) { offered.direction == direction }
+  prove shots(game.position).has(Pass { ..shot, position: game.position })
 }
 
 // Nor is one left out that would score after staying put.
@@ -213,7 +213,7 @@ pub proof fn offers_every_standing_shot(game: Game, direction: Direction) {
   claim any shot in game.shots_on_offer() { shot.direction == direction }
 
   threats.staying_adds_no_shot(game.position, direction)
-  prove threats.real_shots(game.position).has(direction)
+  prove threats.shot_directions(game.position).has(direction)
 }
 
 pub fn Game.team_to_move(self) -> Team? {

@@ -1,6 +1,6 @@
 import random
 import ./cup { CupNumber }
-import ./defense { can_score }
+import ./defense { has_shot }
 import ./field { Direction, Gluing, Square }
 import ./game { Game, Move }
 import ./history { History }
@@ -103,7 +103,7 @@ pub fn cup_after(gluing: Gluing, number: CupNumber, attacks: [Int]) -> History {
 // Searches for moves that score with just so many kicks, or that lose the ball for a miss. The
 // defenders stand firm.
 fn find_attack(game: Game, kicks: Int) -> List<Move>? {
-  if kicks == 1 and not can_score(game.position) { return none }
+  if kicks == 1 and not has_shot(game.position) { return none }
   for run in game.position.runs(game.position.attackers()) {
     for pass in choices(game.position.after(run)) {
       turn: List<Move> = [:run(run), :kick(pass.direction)]

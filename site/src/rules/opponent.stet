@@ -1,7 +1,7 @@
 // How the page chooses its moves. Skill only changes how it attacks, and never how it defends.
 import json { Json }
 import random { Rng }
-import ./defense { can_score, is_defender_run, is_safe, place_defender }
+import ./defense { has_shot, is_defender_run, is_safe, place_defender }
 import ./game { Game, Move }
 import ./pass { Pass, choices, kick, scoring_kicks }
 import ./position { Position, Run }
@@ -100,11 +100,11 @@ fn worth(pass: Pass, skill: Skill) -> Int {
 }
 
 fn promise(position: Position, skill: Skill) -> Int {
-  open = lines_to_goal(position).count(direction => can_be_taken(position, direction))
+  shots = lines_to_goal(position).count(direction => can_be_taken(position, direction))
   match skill {
-    :easy => min(open, 1)
-    :fair => open
-    :hard => if is_unstoppable(position) { worth_of_unstoppable } else { open }
+    :easy => min(shots, 1)
+    :fair => shots
+    :hard => if is_unstoppable(position) { worth_of_unstoppable } else { shots }
   }
 }
 
@@ -115,6 +115,6 @@ fn is_unstoppable(position: Position) -> Bool {
     if result and is_defender_run(position, run) { not is_safe(position.after(run)) }
   }
 
-  can_score(position)
-    and position.runs(position.defenders()).all(run => can_score(position.after(run)))
+  has_shot(position)
+    and position.runs(position.defenders()).all(run => has_shot(position.after(run)))
 }

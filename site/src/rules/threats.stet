@@ -61,11 +61,11 @@ pub fn lines_to_goal(position: Position) -> List<Direction> {
 }
 
 // The kicks that the child with the ball could score with, after one allowed run by a teammate.
-pub spec fn real_shots(position: Position) -> [Direction] {
-  Direction.all.filter(direction => is_real_shot(position, direction))
+pub spec fn shot_directions(position: Position) -> [Direction] {
+  Direction.all.filter(direction => is_shot(position, direction))
 }
 
-pub spec fn is_real_shot(position: Position, direction: Direction) -> Bool {
+pub spec fn is_shot(position: Position, direction: Direction) -> Bool {
   any run: Run { scores_after(position, run, direction) }
 }
 
@@ -75,17 +75,17 @@ spec fn scores_after(position: Position, run: Run, direction: Direction) -> Bool
     and kick(position.after(run), direction).ending == :scored
 }
 
-// The shots that a person is shown are just those that can be taken, once each.
-pub fn open_shots(position: Position) -> List<Pass> {
-  claim result.map(shot => shot.direction) == real_shots(position)
+// The line of each shot, once each. These are what a person is shown.
+pub fn shots(position: Position) -> List<Pass> {
+  claim result.map(shot => shot.direction) == shot_directions(position)
   claim every shot in result {
-    line_toward(position, shot.direction) == shot and is_real_shot(position, shot.direction)
+    line_toward(position, shot.direction) == shot and is_shot(position, shot.direction)
   }
 
   var found = List<Pass>()
   for i, direction in Direction.all {
     invariant found.map(shot => shot.direction)
-      == Direction.all[..i].filter(tried => is_real_shot(position, tried))
+      == Direction.all[..i].filter(tried => is_shot(position, tried))
 
     line = line_toward(position, direction) else {
       proof no_shot_without_line(position, direction)
@@ -98,9 +98,9 @@ pub fn open_shots(position: Position) -> List<Pass> {
   found
 }
 
-// Whether some run lets a kick score. One run can't take both teammates out of a line's way.
+// Works out `is_shot` by trying each run. None can take both teammates out of a decoy's way.
 pub fn can_be_taken(position: Position, direction: Direction) -> Bool {
-  claim result == is_real_shot(position, direction)
+  claim result == is_shot(position, direction)
 
   position.runs(position.attackers())
     .any(run => kick(position.after(run), direction).ending == :scored)
@@ -135,7 +135,7 @@ pub proof fn no_shot_is_missed(position: Position, run: Run, direction: Directio
 // So what's proved of the shots after every run also covers staying put.
 pub proof fn staying_adds_no_shot(position: Position, direction: Direction) {
   require kick(position, direction).ending == :scored
-  claim is_real_shot(position, direction)
+  claim is_shot(position, direction)
 
   spec teammate = match position.holder {
     :fern => Child.gus
