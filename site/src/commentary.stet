@@ -171,11 +171,11 @@ fn pass_forecast(pass: Pass, is_last: Bool) -> Text {
 
 fn explanation(mistake: Mistake) -> Text {
   match mistake {
-    :has_ball(child) => "{child.label} has the ball, and can't run with it."
+    :picked_holder(child) => "{child.label} has the ball, and can't run with it."
     :wrong_team(child) => "{child.label} is on the other team."
     :nobody_picked => "Pick a child first."
     :in_box => "No goal-hanging! Nobody may stand in the box."
     :too_far(child) => "That's too far for {child.label}."
-    :on_ball(child) => "{child.label} has the ball. Choose where to kick it."
+    :aimed_at_holder(child) => "{child.label} has the ball. Choose where to kick it."
   }
 }

@@ -17,12 +17,12 @@ const tiles_in_range = tiles_between(
 )
 
 pub type Mistake =
-  | has_ball(Child)
+  | picked_holder(Child)  // It's time to run, which the child with the ball can't do.
   | wrong_team(Child)
   | nobody_picked
   | in_box
   | too_far(Child)
-  | on_ball(Child)
+  | aimed_at_holder(Child)  // It's time to kick, and the ball's own square lies in no direction.
 
 pub type Intent = pick(Child) | run(Run) | kick(Direction) | mistake(Mistake)
 
@@ -36,7 +36,8 @@ pub fn intent_at(game: Game, picked: Child?, point: Point) -> Intent? {
     some(:run(run)) =>
       picked == run.child and game.position.allows(run) and game.position.landing(run) == square
     some(:kick(direction)) => game.allows(:kick(direction))
-    some(:mistake(:on_ball(child))) => game.phase is :kicking(_) and child == game.position.holder
+    some(:mistake(:aimed_at_holder(child))) =>
+      game.phase is :kicking(_) and child == game.position.holder
     some(:mistake(_)) => game.phase is :running | :defending
     none => game.phase == :attack_over
   }
@@ -54,7 +55,8 @@ pub fn intent_at(game: Game, picked: Child?, point: Point) -> Intent? {
 
   match game.phase {
     :running | :defending => run_intent(game, picked, game.position.gluing.fold(point))
-    :kicking(_) if point == game.position.ball().point() => :mistake(:on_ball(game.position.holder))
+    :kicking(_) if point == game.position.ball().point() =>
+      :mistake(:aimed_at_holder(game.position.holder))
     :kicking(_) => :kick(aim_at(game.position, point))
     :attack_over => none
   }
@@ -64,7 +66,7 @@ fn run_intent(game: Game, picked: Child?, square: Square) -> Intent {
   position = game.position
   if position.child_on(square) is some(child) {
     if game.team_to_move() != child.team { return :mistake(:wrong_team(child)) }
-    return if child == position.holder { :mistake(:has_ball(child)) } else { :pick(child) }
+    return if child == position.holder { :mistake(:picked_holder(child)) } else { :pick(child) }
   }
 
   runner = picked else return :mistake(:nobody_picked)
@@ -189,7 +191,7 @@ fn pass_through(position: Position, point: Point) -> Pass? {
   }
 
   passes = choices(position)
-  exact = passes.first_where(pass => is_lined_up(pass, point))
+  exact = passes.first_where(pass => is_on_lane(pass, point))
   arrivals = passes.filter(pass => is_target_of(pass, position.gluing.fold(point)))
   exact else arrivals.min_by(pass => pass.length)
 }
@@ -219,8 +221,8 @@ fn pass_starting_on(position: Position, point: Point) -> Pass? {
 }
 
 // Only the first step of a kick that's lost counts, so a gold line wins where it crosses that lane.
-fn is_lined_up(pass: Pass, point: Point) -> Bool {
-  // Of the eight places round the ball, each is lined up with just its own kick.
+fn is_on_lane(pass: Pass, point: Point) -> Bool {
+  // Of the eight places round the ball, each is on the lane of just its own kick.
   claim every direction: Direction {
     point != pass.position.ball().point().toward(direction, 1)
       or result == (pass.direction == direction)

@@ -25,7 +25,7 @@ test "a run goes the shorter way round" {
 }
 
 test "each mistake is told apart" {
-  expect meaning(sample(), :jo, 1, 1) == :mistake(:has_ball(:fern))
+  expect meaning(sample(), :jo, 1, 1) == :mistake(:picked_holder(:fern))
   expect meaning(sample(), :jo, 4, 3) == :mistake(:wrong_team(:lina))
   expect meaning(sample(), :gus, 7, 5) == :mistake(:in_box)
   expect meaning(sample(), :jo, 4, 5) == :mistake(:too_far(:jo))
