@@ -1,20 +1,10 @@
 // What someone means by pointing at a place. A copy of a square is as good as the square itself.
-import ./drawing/plane { Spot, fold_from, fold_spot, middle_of, tiles_between }
-import ./rules/field { Direction, Point, Square, height, width }
+import ./aiming/choice { aim_at }
+import ./rules/field { Direction, Point, Square }
 import ./rules/game { Game }
 import ./rules/goal
-import ./rules/pass { Pass, choices, kick, longest_pass, scoring_kicks }
 import ./rules/position { Position, Run }
 import ./rules/teams { Child }
-
-// A place this near a gold line, in squares, counts as on it.
-const line_reach = 1.0 / 3.0
-
-// These are all the fields that a kick can get to.
-const tiles_in_range = tiles_between(
-  Point { x: -longest_pass, y: -longest_pass }.tile(),
-  Point { x: width - 1 + longest_pass, y: height - 1 + longest_pass }.tile(),
-)
 
 pub type Mistake =
   | picked_holder(Child)  // It's time to run, which the child with the ball can't do.
@@ -96,161 +86,4 @@ pub fn shortest_runs(position: Position, child: Child) -> List<Run> {
   }
 
   runs.values()
-}
-
-// The square, or the copy of one, that a place stands for. A diagonal gold line brushes the corners
-// of squares that its shot doesn't roll over, so a place by it goes to the nearest one that it
-// does.
-pub fn point_meant(game: Game, spot: Spot) -> Point {
-  // No part of the ball's square, or of a copy of it, is taken for another square.
-  claim if game.position.gluing.fold(spot.point()) == game.position.ball() {
-    result == spot.point()
-  }
-
-  (position, own) = (game.position, spot.point())
-  if game.phase is not :kicking(_) or position.gluing.fold(own) == position.ball() { return own }
-
-  shots = scoring_kicks(position).filter(shot => is_by_line(shot, spot))
-  around = [own] + Direction.all.map(direction => own.toward(direction, 1))
-  on_line = around.filter(point => shots.any(shot => rolls_over(shot, position.gluing.fold(point))))
-  on_line.min_by(point => spot.distance_to(middle_of(point))) else own
-}
-
-// Any copy of the line will do, so it's laid over the true field from each field that it may cross.
-fn is_by_line(shot: Pass, spot: Spot) -> Bool {
-  gluing = shot.position.gluing
-  (start, end) = (middle_of(shot.point_at(0)), middle_of(shot.point_at(shot.length)))
-  here = fold_spot(gluing, spot)
-  tiles_in_range.any(tile => {
-    (from, to) = (fold_from(gluing, tile, start), fold_from(gluing, tile, end))
-    here.distance_to_line(from, to) <= line_reach
-  })
-}
-
-fn rolls_over(pass: Pass, square: Square) -> Bool {
-  any steps in 1..=pass.length { pass.square_at(steps) == square }
-}
-
-// Where an arrow key points, when its cursor is on a square.
-pub fn point_keyed(game: Game, from: Square, direction: Direction) -> Point {
-  // The cursor crosses the seams as a child would.
-  claim game.position.gluing.fold(result) == game.position.gluing.along(from, direction, 1)
-
-  // At the kick, one key from the ball aims that way.
-  claim if game.phase is :kicking(_) and from == game.position.ball() {
-    intent_at(game, none, result) == :kick(direction)
-  }
-
-  // Across a seam, the true square may mean another kick, but its copy beside the ball can't.
-  next = from.point().toward(direction, 1)
-  is_aiming = game.phase is :kicking(_) and from == game.position.ball()
-  if is_aiming { next } else { game.position.gluing.fold(next).point() }
-}
-
-// Pointing at a teammate, the goal or a gold line finds a pass that gets there, whichever way round
-// it goes. Any other true square that a kick starts on means that kick, even across a seam.
-// Pointing anywhere else kicks toward that place.
-fn aim_at(position: Position, point: Point) -> Direction {
-  // The eight places round the ball each kick that way.
-  claim every direction: Direction {
-    point != position.ball().point().toward(direction, 1) or result == direction
-  }
-
-  // A true square that touches the ball's is where its kick starts, or else is on the way to a goal
-  // or a teammate.
-  spec chosen = kick(position, result)
-  spec finds_goal_or_teammate =
-    chosen.ending == :scored or (chosen.ending is :received(child) and child != position.holder)
-  claim every direction: Direction {
-    touching = position.ahead(direction, 1)
-    point != touching.point()
-      or chosen.square_at(1) == touching
-      or (finds_goal_or_teammate and rolls_over(chosen, touching))
-  }
-
-  found = pass_through(position, point)
-  if found is some(pass) and pass.ending != :received(position.holder) { return pass.direction }
-  if (pass_starting_on(position, point) else found) is some(pass) { return pass.direction }
-
-  ball = position.ball()
-  nearest =
-    Direction.all.max_by(direction => progress(direction, point.x - ball.x, point.y - ball.y))
-  nearest else panic("there are always eight directions")
-}
-
-// The pass that has a place on its lane, or else the shortest that has that square as its target.
-fn pass_through(position: Position, point: Point) -> Pass? {
-  spec square = position.gluing.fold(point)
-  claim if result is some(pass) { pass == kick(position, pass.direction) }
-  claim if result is some(pass) and not goal.is_between_coats(square) {
-    pass.square_at(1) == square or (pass.is_on_target() and rolls_over(pass, square))
-  }
-
-  claim every direction: Direction {
-    point != position.ball().point().toward(direction, 1) or result == kick(position, direction)
-  }
-
-  passes = choices(position)
-  exact = passes.first_where(pass => is_on_lane(pass, point))
-  arrivals = passes.filter(pass => is_target_of(pass, position.gluing.fold(point)))
-  exact else arrivals.min_by(pass => pass.length)
-}
-
-// A pass whose first square is at this place on the true field.
-fn pass_starting_on(position: Position, point: Point) -> Pass? {
-  claim if result is some(pass) {
-    pass == kick(position, pass.direction) and pass.square_at(1).point() == point
-  }
-
-  // No kick starts in the goal, since the box is round it.
-  claim every direction: Direction {
-    first = position.ahead(direction, 1)
-    point != first.point()
-      or (result is not none
-        and position.gluing.fold(point) == first
-        and not goal.is_between_coats(first))
-  }
-
-  claim every direction: Direction {
-    point != position.ball().point().toward(direction, 1)
-      or result is none
-      or result == kick(position, direction)
-  }
-
-  choices(position).first_where(pass => pass.square_at(1).point() == point)
-}
-
-// Only the first step of a kick that's lost counts, so a gold line wins where it crosses that lane.
-fn is_on_lane(pass: Pass, point: Point) -> Bool {
-  // Of the eight places round the ball, each is on the lane of just its own kick.
-  claim every direction: Direction {
-    point != pass.position.ball().point().toward(direction, 1)
-      or result == (pass.direction == direction)
-  }
-
-  claim if result {
-    square = pass.position.gluing.fold(point)
-    pass.square_at(1) == square or (pass.is_on_target() and rolls_over(pass, square))
-  }
-
-  last = if pass.is_on_target() { pass.length } else { 1 }
-  any steps in 1..=last { pass.point_at(steps) == point }
-}
-
-fn is_target_of(pass: Pass, square: Square) -> Bool {
-  claim if result and not goal.is_between_coats(square) {
-    pass.is_on_target() and rolls_over(pass, square)
-  }
-
-  match pass.ending {
-    :received(_) => pass.last_square() == square
-    :scored => goal.is_between_coats(square) or rolls_over(pass, square)
-    :intercepted(_) | :hit_coat | :ran_out => false
-  }
-}
-
-// How far an offset goes in a direction.
-fn progress(direction: Direction, x: Int, y: Int) -> F64 {
-  (dx, dy) = (F64(direction.dx), F64(direction.dy))
-  (dx * F64(x) + dy * F64(y)) / (dx * dx + dy * dy).sqrt()
 }

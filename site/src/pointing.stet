@@ -1,6 +1,8 @@
 // What the person is pointing at, and which child they've picked.
+import ./aiming/snapping { point_meant }
+import ./arrow_keys { point_keyed }
 import ./drawing/plane { Spot }
-import ./intent { Intent, intent_at, point_keyed, point_meant }
+import ./intent { Intent, intent_at }
 import ./rules/field { Direction, Point }
 import ./rules/teams { Child }
 import ./session

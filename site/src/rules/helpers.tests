@@ -22,6 +22,13 @@ pub fn played(game: Game, move: Move) -> Game {
   next
 }
 
+// Fern has the ball, and one of her teammates has just run.
+pub fn ready_to_kick(position: Position) -> Game {
+  var game = Game.starting_at(position.held_by(:fern))
+  game.play(:run(game.position.runs(:red)[0]))
+  game
+}
+
 // The runs and kicks that keep the ball with the attackers.
 pub fn safe_moves(game: Game) -> List<Move> {
   if game.phase is :kicking(_) {

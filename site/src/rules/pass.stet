@@ -129,6 +129,10 @@ pub fn Pass.square_at(self, steps: Int) -> Square { @position.ahead(@direction, 
 
 pub fn Pass.last_square(self) -> Square { @square_at(@length) }
 
+pub fn Pass.rolls_over(self, square: Square) -> Bool {
+  any steps in 1..=@length { @square_at(steps) == square }
+}
+
 pub fn Pass.point_at(self, steps: Int) -> Point {
   @position.ball().point().toward(@direction, steps)
 }
