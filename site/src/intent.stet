@@ -45,9 +45,10 @@ pub fn intent_at(game: Game, picked: Child?, point: Point) -> Intent? {
 
   match game.phase {
     :running | :defending => run_intent(game, picked, game.position.gluing.fold(point))
-    :kicking(_) if point == game.position.ball().point() =>
-      :mistake(:aimed_at_holder(game.position.holder))
-    :kicking(_) => :kick(aim_at(game.position, point))
+    :kicking(_) => match aim_at(game.position, point) {
+      some(direction) => :kick(direction)
+      none => :mistake(:aimed_at_holder(game.position.holder))
+    }
     :attack_over => none
   }
 }

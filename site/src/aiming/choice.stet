@@ -4,10 +4,11 @@ import ../rules/goal
 import ../rules/pass { Pass, choices, kick }
 import ../rules/position { Position }
 
-// Pointing at a teammate, the goal or a gold line finds a pass that gets there, whichever way round
-// it goes. Any other true square that a kick starts on means that kick, even across a seam.
-// Pointing anywhere else kicks toward that place.
-pub fn aim_at(position: Position, point: Point) -> Direction {
+// A square can stand for several kicks, so its meanings are tried in the order that's numbered
+// below. For a mouse or a finger, snapping.stet has already said which square is meant.
+pub fn aim_at(position: Position, point: Point) -> Direction? {
+  claim (result is none) == (point == position.ball().point())
+
   // The eight places round the ball each kick that way.
   claim every direction: Direction {
     point != position.ball().point().toward(direction, 1) or result == direction
@@ -15,66 +16,45 @@ pub fn aim_at(position: Position, point: Point) -> Direction {
 
   // A true square that touches the ball's is where its kick starts, or else is on the way to a goal
   // or a teammate.
-  spec chosen = kick(position, result)
-  spec finds_goal_or_teammate =
-    chosen.ending == :scored or (chosen.ending is :received(child) and child != position.holder)
-  claim every direction: Direction {
-    touching = position.ahead(direction, 1)
-    point != touching.point()
-      or chosen.square_at(1) == touching
-      or (finds_goal_or_teammate and chosen.rolls_over(touching))
+  claim if result is some(aimed) {
+    chosen = kick(position, aimed)
+    finds_goal_or_teammate =
+      chosen.ending == :scored or (chosen.ending is :received(child) and child != position.holder)
+    every direction: Direction {
+      touching = position.ahead(direction, 1)
+      point != touching.point()
+        or chosen.square_at(1) == touching
+        or (finds_goal_or_teammate and chosen.rolls_over(touching))
+    }
   }
 
-  found = pass_through(position, point)
-  if found is some(pass) and pass.ending != :received(position.holder) { return pass.direction }
-  if (pass_starting_on(position, point) else found) is some(pass) { return pass.direction }
-
+  // 1. The ball's own square lies in no direction, so a click on the kicker can't lose the ball.
   ball = position.ball()
+  if point == ball.point() { return none }
+
+  // 2. A place on a lane means the kick that's drawn there. But a kick that only comes back to the
+  // kicker may get there by crossing the whole field. Whoever points just across a seam from the
+  // ball means the short way, so that lane gives way to a kick that starts on the square.
+  passes = choices(position)
+  if passes.first_where(pass => is_on_lane(pass, point)) is some(lane) {
+    if lane.ending != :received(position.holder) { return lane.direction }
+    return (pass_starting_on(position, point) else lane).direction
+  }
+
+  // 3. Any copy of a teammate, the goal or a gold line means the shortest kick that gets there,
+  // whichever way round it goes. That's what the advice tells people to point at.
+  square = position.gluing.fold(point)
+  arrivals = passes.filter(pass => is_target_of(pass, square))
+  if arrivals.min_by(pass => pass.length) is some(shortest) { return shortest.direction }
+
+  // 4. A true square across a seam from the ball means the kick that starts on it. It's drawn on
+  // the far side of the field, so a kick toward it would go the opposite way.
+  if pass_starting_on(position, point) is some(over) { return over.direction }
+
+  // 5. Anywhere else means the kick that goes most nearly toward it.
   nearest =
     Direction.all.max_by(direction => progress(direction, point.x - ball.x, point.y - ball.y))
   nearest else panic("there are always eight directions")
-}
-
-// The pass that has a place on its lane, or else the shortest that has that square as its target.
-fn pass_through(position: Position, point: Point) -> Pass? {
-  spec square = position.gluing.fold(point)
-  claim if result is some(pass) { pass == kick(position, pass.direction) }
-  claim if result is some(pass) and not goal.is_between_coats(square) {
-    pass.square_at(1) == square or (pass.is_on_target() and pass.rolls_over(square))
-  }
-
-  claim every direction: Direction {
-    point != position.ball().point().toward(direction, 1) or result == kick(position, direction)
-  }
-
-  passes = choices(position)
-  exact = passes.first_where(pass => is_on_lane(pass, point))
-  arrivals = passes.filter(pass => is_target_of(pass, position.gluing.fold(point)))
-  exact else arrivals.min_by(pass => pass.length)
-}
-
-// A pass whose first square is at this place on the true field.
-fn pass_starting_on(position: Position, point: Point) -> Pass? {
-  claim if result is some(pass) {
-    pass == kick(position, pass.direction) and pass.square_at(1).point() == point
-  }
-
-  // No kick starts in the goal, since the box is round it.
-  claim every direction: Direction {
-    first = position.ahead(direction, 1)
-    point != first.point()
-      or (result is not none
-        and position.gluing.fold(point) == first
-        and not goal.is_between_coats(first))
-  }
-
-  claim every direction: Direction {
-    point != position.ball().point().toward(direction, 1)
-      or result is none
-      or result == kick(position, direction)
-  }
-
-  choices(position).first_where(pass => pass.square_at(1).point() == point)
 }
 
 // Only the first step of a kick that's lost counts, so a gold line wins where it crosses that lane.
@@ -104,6 +84,30 @@ fn is_target_of(pass: Pass, square: Square) -> Bool {
     :scored => goal.is_between_coats(square) or pass.rolls_over(square)
     :intercepted(_) | :hit_coat | :ran_out => false
   }
+}
+
+// A pass whose first square is at this place on the true field.
+fn pass_starting_on(position: Position, point: Point) -> Pass? {
+  claim if result is some(pass) {
+    pass == kick(position, pass.direction) and pass.square_at(1).point() == point
+  }
+
+  // No kick starts in the goal, since the box is round it.
+  claim every direction: Direction {
+    first = position.ahead(direction, 1)
+    point != first.point()
+      or (result is not none
+        and position.gluing.fold(point) == first
+        and not goal.is_between_coats(first))
+  }
+
+  claim every direction: Direction {
+    point != position.ball().point().toward(direction, 1)
+      or result is none
+      or result == kick(position, direction)
+  }
+
+  choices(position).first_where(pass => pass.square_at(1).point() == point)
 }
 
 // How far an offset goes in a direction.
