@@ -1,5 +1,6 @@
 // The score, and the buttons for the move that's due.
 import icons { Icon }
+import ./aiming/choice { point_for_kick }
 import ./commentary
 import ./cup_card { CupCard }
 import ./pointing
@@ -124,15 +125,18 @@ view StayPut() {
   }
 }
 
+// To preview its kick, a button points at a place on the field that's read back as that kick.
 view KickButton(pass: Pass) {
+  place = point_for_kick(pass.position, pass.direction)
+
   <button
     class.on-target={pass.is_on_target()}
     class.scores={pass.ending == :scored}
     aria-label="Kick {pass.direction.name.replace("_", " ")}: {outcome(pass.ending)}"
     disabled={not session.awaits_person}
-    on.pointerenter={pointing.point_at(:button(pass.point_at(1)))}
+    on.pointerenter={pointing.point_at(:button(place))}
     on.pointerleave={pointing.point_at(none)}
-    on.focus={pointing.point_at(:button(pass.point_at(1)))}
+    on.focus={pointing.point_at(:button(place))}
     on.blur={pointing.point_at(none)}
     on.click={
       pointing.point_at(none)

@@ -57,6 +57,13 @@ pub fn aim_at(position: Position, point: Point) -> Direction? {
   nearest else panic("there are always eight directions")
 }
 
+// A place that's sure to mean just this kick, whoever stands where. A kick's button points at it.
+pub fn point_for_kick(position: Position, direction: Direction) -> Point {
+  claim aim_at(position, result) == direction
+
+  position.ball().point().toward(direction, 1)
+}
+
 // Only the first step of a kick that's lost counts, so a gold line wins where it crosses that lane.
 fn is_on_lane(pass: Pass, point: Point) -> Bool {
   // Of the eight places round the ball, each is on the lane of just its own kick.

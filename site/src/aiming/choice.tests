@@ -20,7 +20,6 @@ test "a kick at a teammate goes over the seam, and any other goes toward the poi
 test "a kick can be aimed by its first square, or by its target" (position: Position) {
   game = ready_to_kick(position)
   for pass in choices(game.position) {
-    // This is the square that a kick's button points at.
     expect intent_at(game, none, pass.point_at(1)) == :kick(pass.direction)
     if pass.is_on_target() {
       expect intent_at(game, none, pass.point_at(pass.length)) == :kick(pass.direction)
