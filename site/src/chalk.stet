@@ -4,6 +4,7 @@ import ./drawing/figures { Figure }
 import ./drawing/plane { middle_of }
 import ./drawing/trails { Lane, Trail }
 import ./intent { Intent, shortest_runs }
+import ./prospect { prospect_of }
 import ./rules/field { Direction, Square, height, width }
 import ./rules/game { Game }
 import ./rules/pass { Pass, choices, kick, obstacle, pass_to, scoring_kicks }
@@ -120,7 +121,7 @@ pub fn passes_to_trace(game: Game, preview: Intent?) -> List<Pass> {
   match preview {
     some(:kick(direction)) => aimed_lines(position, direction)
     some(:run(run)) if game.phase == :defending => shots(position.after(run))
-    some(:run(run)) => prospects(game, run)
+    some(:run(run)) => attacking_lines(game, run)
     else => game.shots_on_offer()
   }
 }
@@ -182,14 +183,16 @@ fn aimed_lines(position: Position, direction: Direction) -> List<Pass> {
   if pass.ending == :scored { [pass] } else { scoring_kicks(position) + [pass] }
 }
 
-// An attacker's run leads to a goal at once, or else to a pass to them and the shots that they'd
-// have in the next turn, if there is one.
-fn prospects(game: Game, run: Run) -> List<Pass> {
-  position = game.position.after(run)
-  goals = scoring_kicks(position)
-  proof shots_are_gold(position)
-  proof shots_are_gold(position.held_by(run.child))
-  if not goals.is_empty() { return goals }
-  pass = pass_to(position, run.child) else return []
-  if game.is_last_turn() { [pass] } else { [pass] + shots(position.held_by(run.child)) }
+fn attacking_lines(game: Game, run: Run) -> List<Pass> {
+  after = game.position.after(run)
+  proof shots_are_gold(after)
+  proof shots_are_gold(after.held_by(run.child))
+  match prospect_of(game, run) {
+    :goal_at_once(kicks) => kicks
+    :pass_to_runner(pass, runners_shots) => [pass] + runners_shots
+    :no_pass => []
+
+    // A pass that would only end the attack is still drawn.
+    :no_kick_to_spare => if pass_to(after, run.child) is some(pass) { [pass] } else { [] }
+  }
 }

@@ -1,5 +1,6 @@
 // What the page says about the match.
 import ./intent { Intent, Mistake }
+import ./prospect { prospect_of }
 import ./rules/card { Result }
 import ./rules/defense { is_safe_from_staying }
 import ./rules/game { Game, Goal }
@@ -109,6 +110,16 @@ pub fn forecast(game: Game, intent: Intent) -> Text {
     result.starts_with("With {run.child.label} here, {game.position.holder.label} has no shot.")
   }
 
+  // With no goal at once, a pass to them and a kick to spare, they're told of their own shots.
+  claim if game.phase == :running and intent is :run(run) and game.allows(:run(run)) {
+    after = game.position.after(run)
+    if scoring_kicks(after).is_empty()
+        and pass_to(after, run.child) is not none
+        and game.kicks_left() > 1 {
+      result.ends_with(" {shot_count(shot_directions(after.held_by(run.child)).size)}.")
+    }
+  }
+
   position = game.position
   match intent {
     :pick(child) => "{child.label} can run up to {longest_run} steps."
@@ -120,29 +131,21 @@ pub fn forecast(game: Game, intent: Intent) -> Text {
 }
 
 fn attacking_forecast(game: Game, run: Run) -> Text {
-  position = game.position
-  goals = scoring_kicks(position.after(run)).size
-  about_holder = holder_forecast(position, run, goals)
-  if goals > 0 or game.is_last_turn() { return about_holder }
+  (position, runner) = (game.position, run.child.label)
+  about_runner = match prospect_of(game, run) {
+    :goal_at_once(kicks) => return holder_forecast(position, run, kicks.size)
+    :no_kick_to_spare => return holder_forecast(position, run, 0)
+    :pass_to_runner(_, runners_shots) =>
+      "{runner} can take a pass here, and would have {shot_count(runners_shots.size)}."
+    :no_pass => "No pass can reach {runner} here."
+  }
 
-  about_runner = runner_forecast(position, run)
-  if shots(position).is_empty() { about_runner } else { "{about_holder} {about_runner}" }
+  gives_up_shot = not shots(position).is_empty()
+  if gives_up_shot { "{holder_forecast(position, run, 0)} {about_runner}" } else { about_runner }
 }
 
 fn holder_forecast(position: Position, run: Run, count: Int) -> Text {
   "With {run.child.label} here, {position.holder.label} has {shot_count(count)}."
-}
-
-fn runner_forecast(position: Position, run: Run) -> Text {
-  claim if pass_to(position.after(run), run.child) is not none {
-    result.ends_with(" {shot_count(shot_directions(position.after(run).held_by(run.child)).size)}.")
-  }
-
-  after = position.after(run)
-  if pass_to(after, run.child) is none { return "No pass can reach {run.child.label} here." }
-
-  count = shots(after.held_by(run.child)).size
-  "{run.child.label} can take a pass here, and would have {shot_count(count)}."
 }
 
 pub fn shot_count(count: Int) -> Text {
