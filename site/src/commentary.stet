@@ -4,7 +4,7 @@ import ./prospect { prospect_of }
 import ./rules/card { Result }
 import ./rules/defense { is_safe_from_staying }
 import ./rules/game { Game, Goal }
-import ./rules/pass { Pass, choices, kick, pass_to, scoring_kicks }
+import ./rules/pass { Pass, kick, pass_to, scoring_kicks }
 import ./rules/position { Position, Run, longest_run }
 import ./rules/threats { shot_directions, shots }
 
@@ -61,14 +61,14 @@ pub fn advice(game: Game) -> Text {
 
   holder = game.position.holder.label
   offered = game.shots_on_offer().size
-  scores_from_here = choices(game.position).any(pass => pass.ending == :scored)
+  scores_from_here = not scoring_kicks(game.position).is_empty()
   match game.phase {
     :running if scores_from_here =>
       "{holder} can score from here. Stay put, and kick along a gold line."
     :running if offered > 0 =>
       "{holder} has a shot! First move a teammate, and leave the gold line clear."
     :kicking(_) if scores_from_here => "{holder} can score. Kick along a gold line."
-    :running | :kicking(_) if game.kicks_left() == 1 =>
+    :running | :kicking(_) if game.is_last_turn() =>
       "This is the last kick, and {holder} has no shot as things stand."
     :running => "Pick a teammate of {holder}'s, and run to where a pass can find them."
     :kicking(_) => "Aim at a teammate, or at any copy of one."

@@ -3,6 +3,7 @@ import random { Rng }
 import ./chalk { passes_to_trace }
 import ./rules/field { Direction, Gluing, Square, height, width }
 import ./rules/helpers { cup_after, played, safe_moves, miss }
+import ./rules/pass { choices }
 import ./rules/threats { shots, line_toward }
 
 // Both teams run at random, and the attackers keep the ball until they have one kick left.
