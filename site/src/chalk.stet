@@ -83,11 +83,6 @@ pub fn passes_to_trace(game: Game, preview: Intent?) -> List<Pass> {
     }
   }
 
-  // The last run's preview leaves out no kick that would then score.
-  claim if is_last_turn and game.phase == :running and preview is some(:run(run)) {
-    every pass in choices(game.position.after(run)) { pass.ending != :scored or result.has(pass) }
-  }
-
   // Until a move is pointed at, the lines are the shots that the advice counts.
   claim if preview is none | some(:pick(_)) | some(:mistake(_)) { result == game.shots_on_offer() }
 

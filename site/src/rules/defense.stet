@@ -54,22 +54,8 @@ pub fn place_defender(position: Position) -> Run? {
   best
 }
 
-// If any defender could close every line, the next turn doesn't score, whoever runs in it.
-pub proof fn saves_what_it_can(position: Position, save: Run, run: Run, direction: Direction) {
-  require is_defender_run(position, save) and lines_to_goal(position.after(save)).is_empty()
-
-  spec defended = placed(position, place_defender(position))
-
-  require run.child.team == defended.attackers() and defended.allows(run)
-
-  claim lines_to_goal(defended).is_empty()
-    and kick(defended.after(run), direction).ending != :scored
-
-  threats.no_shot_is_missed(defended, run, direction)
-}
-
-// If a run or standing firm would stop every goal, the next turn doesn't score, even if that save
-// leaves a decoy.
+// If a run or standing firm would stop every goal, the next turn doesn't score, whoever runs in it.
+// That holds even if the save leaves a decoy.
 pub proof fn is_not_decoyed(position: Position, save: Run?, run: Run, direction: Direction) {
   require if save is some(saving_run) { is_defender_run(position, saving_run) }
   require is_safe(placed(position, save))
