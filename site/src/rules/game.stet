@@ -11,6 +11,8 @@ import ./position { Position, Run }
 import ./teams { Child, Team }
 import ./threats { shots }
 
+part game/offers, game/order_of_play
+
 pub const kicks_per_attack = 4
 pub const goals_to_win = 3
 
@@ -179,43 +181,6 @@ pub fn Game.needs_a_run(self) -> Bool {
 // Whether the attackers are to kick without having run. A run never ends where it began.
 pub fn Game.has_stayed_put(self) -> Bool { @phase == :kicking(@position) }
 
-// The shots that the child with the ball has, as things stand.
-pub fn Game.shots_on_offer(self) -> List<Pass> {
-  claim if @phase is :kicking(_) {
-    result == scoring_kicks(@position)
-  } else {
-    result == shots(@position)
-  }
-
-  if @phase is :kicking(_) { scoring_kicks(@position) } else { shots(@position) }
-}
-
-// Before the attackers' run, no shot is left out that it could make good.
-pub proof fn offers_every_shot(game: Game, run: Run, direction: Direction) {
-  require game.phase == :running and game.allows(:run(run))
-
-  spec shot = kick(game.position.after(run), direction)
-
-  require shot.ending == :scored
-
-  claim game.shots_on_offer().has(Pass { ..shot, position: game.position })
-
-  threats.no_shot_is_missed(game.position, run, direction)
-  prove threats.is_shot(game.position, direction)
-  prove threats.shot_directions(game.position).has(direction)
-  prove any offered in shots(game.position) { offered.direction == direction }
-  prove shots(game.position).has(Pass { ..shot, position: game.position })
-}
-
-// Nor is one left out that would score after staying put.
-pub proof fn offers_every_standing_shot(game: Game, direction: Direction) {
-  require game.phase is :running | :defending and kick(game.position, direction).ending == :scored
-  claim any shot in game.shots_on_offer() { shot.direction == direction }
-
-  threats.staying_adds_no_shot(game.position, direction)
-  prove threats.shot_directions(game.position).has(direction)
-}
-
 pub fn Game.team_to_move(self) -> Team? {
   claim (result is none) == (@phase == :attack_over)
   claim if result is some(team) { (team != @position.holder.team) == (@phase == :defending) }
@@ -296,99 +261,6 @@ pub fn Game.play(edit self, move: Move) {
     :stand_firm => @phase = :running
     :play_on => @start_next_attack()
   }
-}
-
-// Staying put costs nothing, can only lead on to a kick, and can be taken back without a trace.
-pub proof fn staying_put_is_free(game: Game, move: Move) {
-  require game.allows(:stay_put)
-
-  spec stayed = after_move(game, :stay_put)
-  claim stayed.position == game.position and stayed.kicks_left() == game.kicks_left()
-  claim stayed.has_stayed_put() and stayed.allows(move) == (move is :kick(_) | :take_back)
-  claim identical(after_move(stayed, :take_back), game)
-}
-
-pub proof fn a_run_is_not_staying_put(game: Game, run: Run) {
-  require game.allows(:run(run))
-  claim not after_move(game, :run(run)).has_stayed_put()
-}
-
-fn after_move(game: Game, move: Move) -> Game {
-  var next = copy game
-  next.play(move)
-  next
-}
-
-// The order of play: what each move that's allowed does, and that it does nothing else.
-spec fn leads_to(game: Game, move: Move, next: Game) -> Bool {
-  is_same_attack = next.attack == game.attack
-  is_unkicked = is_same_attack
-    and next.passes == game.passes
-    and next.goals == game.goals
-    and next.card == game.card
-  match move {
-    :run(run) => {
-      phase = if run.child.team == game.position.holder.team {
-        Phase.kicking(game.position)
-      } else {
-        Phase.running
-      }
-
-      is_unkicked and next.phase == phase and next.position == game.position.after(run)
-    }
-    :stay_put =>
-      is_unkicked and next.phase == :kicking(game.position) and next.position == game.position
-    :take_back => is_unkicked and next.phase == :running and game.phase == :kicking(next.position)
-    :stand_firm => is_unkicked and next.phase == :running and next.position == game.position
-    :kick(direction) => is_same_attack and follows_kick(game, kick(game.position, direction), next)
-    :play_on => next.attack == game.attack + 1
-      and is_lined_up(next)
-      and next.position.holder.team == game.next_attackers()
-      and next.phase == :running
-      and next.passes.is_empty()
-      and next.goals == game.goals
-      and next.card == game.card
-  }
-}
-
-spec fn is_lined_up(game: Game) -> Bool {
-  gluing = game.position.gluing
-  game.position == match game.cup {
-    some(number) => start_of(gluing, number, game.round(), game.position.holder.team)
-    none => line_up.for_attack(gluing, game.attack)
-  }
-}
-
-spec fn follows_kick(game: Game, pass: Pass, next: Game) -> Bool {
-  goals = if pass.ending == :scored {
-    game.goals + [Goal { build_up: game.passes, shot: pass }]
-  } else {
-    game.goals
-  }
-
-  if next.passes != game.passes + [pass] or next.goals != goals { return false }
-  if pass.ending is :received(teammate) and game.kicks_left() > 1 {
-    next.phase == :defending
-      and next.position == game.position.held_by(teammate)
-      and next.card == game.card
-  } else {
-    next.phase == :attack_over
-      and next.position == game.position
-      and is_marked(game, pass, next.card)
-  }
-}
-
-// A goal takes every kick of its attack, including the shot.
-spec fn is_marked(game: Game, last_kick: Pass, card: Card) -> Bool {
-  if game.cup is none { return card == game.card }
-  team = game.position.holder.team
-  mark = card.row(team).last() else return false
-  card.row(team) == game.card.row(team) + [mark]
-    and card.row(team.other()) == game.card.row(team.other())
-    and match mark {
-      :goal(kicks) => last_kick.ending == :scored and kicks == game.passes.size + 1
-      :failed => last_kick.ending != :scored
-    }
 }
 
 fn Game.make_kick(edit self, direction: Direction) {
