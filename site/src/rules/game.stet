@@ -11,10 +11,9 @@ import ./position { Position, Run }
 import ./teams { Child, Team }
 import ./threats { shots }
 
-part game/offers, game/order_of_play
+part game/first_to_three, game/cup_match, game/offers, game/order_of_play
 
 pub const kicks_per_attack = 4
-pub const goals_to_win = 3
 
 // In their turn the attackers run or stay put, and then kick. The defenders place one child before
 // the next.
@@ -43,12 +42,11 @@ pub type Game {
   pub readonly cup: CupNumber? = none,  // This is none in a First to 3.
   pub readonly card: Card = Card(),     // Only a cup fills this in.
 }
+  claim @attack >= 0
   claim @passes.size <= kicks_per_attack
   claim @passes.size < kicks_per_attack or @phase == :attack_over
 
-  // In a First to 3, the teams attack by turns, and the Reds go first.
-  claim @attack >= 0
-  claim if @cup is none { (@position.holder.team == :red) == (@attack % 2 == 0) }
+  // The run before a kick doesn't move the ball.
   claim if @phase is :kicking(before_run) {
     before_run.gluing == @position.gluing
       and before_run.holder == @position.holder
@@ -59,60 +57,8 @@ pub type Game {
   claim are_linked(@passes)
   claim if @phase != :attack_over and @passes.last() is some(pass) { is_picked_up(pass, @position) }
 
-  // A First to 3 stops as soon as a team has its third goal.
-  claim every team: Team {
-    if @cup is none {
-      goals_for(@goals, team) < goals_to_win or @phase == :attack_over
-    }
-  }
-  claim every team: Team {
-    if @cup is none { goals_for(@goals, team) <= goals_to_win }
-  }
-  claim if @cup is none {
-    goals_for(@goals, :red) < goals_to_win or goals_for(@goals, :blue) < goals_to_win
-  }
-
-  // A cup has eight attacks at most: Reds, Blues, Blues, Reds, and the same again.
-  claim if @cup is not none {
-    @attack < 2 * rounds_per_cup and (@position.holder.team == :red) == (@attack % 4 is 0 | 3)
-  }
-
-  // Its card has a mark for each attack that has ended, and agrees with the score.
-  claim every team: Team {
-    if @cup is not none {
-      has_attacked = if team == @position.holder.team {
-        @phase == :attack_over
-      } else {
-        @attack % 2 == 1
-      }
-
-      @card.row(team).size == @attack / 2 + (if has_attacked { 1 } else { 0 })
-        and @card.goals(team) == goals_for(@goals, team)
-    }
-  }
-
-  // It stops as soon as the card has a result.
-  claim if @cup is not none { @card.result() is none or @phase == :attack_over }
-
-  // An attack's first kick can't score, as the card takes for granted.
-  claim if @cup is not none and @passes.is_empty() {
-    match @phase {
-      :running => is_safe(@position)
-      :kicking(before_run) => is_safe(before_run)
-        and every direction: Direction { kick(@position, direction).ending != :scored }
-      else => false
-    }
-  }
-
-  // However an attack's first turn is played, the defenders can keep its second kick from scoring.
-  claim if @cup is not none {
-    match @phase {
-      :running if @passes.is_empty() => is_fair(@position)
-      :kicking(before_run) if @passes.is_empty() => is_fair(before_run) and leaves_a_save(@position)
-      :defending if @passes.size == 1 => has_a_save(@position)
-      else => true
-    }
-  }
+  // Each kind of match adds rules of its own.
+  claim if @cup is none { keeps_to_first_to_three(self) } else { keeps_to_cup(self) }
 
 spec fn goals_for(goals: [Goal], team: Team) -> Int {
   goals.count(goal => goal.shot.position.holder.team == team)
@@ -148,17 +94,10 @@ pub fn Game.result(self) -> Result? {
     }
   }
 
-  if @cup is not none { return @card.result() }
-  :won(try Team.all.first_where(team => @score(team) >= goals_to_win))
+  if @cup is none { @first_to_three_result() } else { @card.result() }
 }
 
 pub fn Game.is_over(self) -> Bool { @result() is not none }
-
-pub fn Game.round(self) -> Round {
-  require @cup is not none
-
-  @attack / 2
-}
 
 // In a cup, whoever ends one round starts the next.
 pub fn Game.next_attackers(self) -> Team {
@@ -169,14 +108,6 @@ pub fn Game.kicks_left(self) -> Int { kicks_per_attack - @passes.size }
 
 // Whether the attackers are to move, and won't have another turn in this attack.
 pub fn Game.is_last_turn(self) -> Bool { @kicks_left() == 1 and @phase is :running | :kicking(_) }
-
-// In a few of a cup's line-ups, staying put in the first turn would force a goal.
-pub fn Game.needs_a_run(self) -> Bool {
-  @phase == :running
-    and @cup is not none
-    and @passes.is_empty()
-    and not is_fair_without_a_run(@position)
-}
 
 // Whether the attackers are to kick without having run. A run never ends where it began.
 pub fn Game.has_stayed_put(self) -> Bool { @phase == :kicking(@position) }
@@ -215,12 +146,6 @@ pub fn Game.allows(self, move: Move) -> Bool {
     :stand_firm => @phase == :defending
     :play_on => @phase == :attack_over and not @is_over()
   }
-}
-
-// A cup's card only has a result once that's certain (card.stet), and then nobody can play on.
-pub proof fn stops_at_the_result(game: Game, move: Move) {
-  require game.cup is not none and game.card.result() is not none
-  claim not game.allows(move)
 }
 
 // A move that isn't allowed changes nothing.
