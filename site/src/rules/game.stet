@@ -1,4 +1,5 @@
-// A match: whose turn it is, what they may do, and the score.
+// A match: whose turn it is, what they may do, and the score. This file follows a turn from its run
+// to its kick, and then on to the next attack. What each kind of match adds is in game/.
 import json { Json }
 import ./card { Card, Result }
 import ./cup { CupNumber, Round, rounds_per_cup, start_of }
@@ -60,17 +61,12 @@ pub type Game {
   // Each kind of match adds rules of its own.
   claim if @cup is none { keeps_to_first_to_three(self) } else { keeps_to_cup(self) }
 
-spec fn goals_for(goals: [Goal], team: Team) -> Int {
-  goals.count(goal => goal.shot.position.holder.team == team)
-}
-
 pub fn Game.new(gluing: Gluing, cup: CupNumber? = none) -> Game {
   claim result.position.gluing == gluing and result.phase == :running and result.attack == 0
   claim result.passes.is_empty() and result.goals.is_empty()
   claim result.cup == cup and is_lined_up(result)
 
-  number = cup else return Game.starting_at(line_up.for_attack(gluing, 0))
-  Game { position: start_of(gluing, number, 0, :red), cup }
+  Game { position: starting_position(gluing, cup, 0, :red), cup }
 }
 
 pub fn Game.starting_at(position: Position) -> Game {
@@ -78,39 +74,6 @@ pub fn Game.starting_at(position: Position) -> Game {
 
   Game { position }
 }
-
-pub fn Game.score(self, team: Team) -> Int {
-  claim result == goals_for(@goals, team)
-
-  @goals.count(goal => goal.scorer().team == team)
-}
-
-// Returns none until the match is over.
-pub fn Game.result(self) -> Result? {
-  claim if @cup is not none { result == @card.result() } else { result != :drawn }
-  claim every team: Team {
-    if @cup is none {
-      (result == :won(team)) == (goals_for(@goals, team) == goals_to_win)
-    }
-  }
-
-  if @cup is none { @first_to_three_result() } else { @card.result() }
-}
-
-pub fn Game.is_over(self) -> Bool { @result() is not none }
-
-// In a cup, whoever ends one round starts the next.
-pub fn Game.next_attackers(self) -> Team {
-  if @cup is not none and @attack % 2 == 1 { @position.attackers() } else { @position.defenders() }
-}
-
-pub fn Game.kicks_left(self) -> Int { kicks_per_attack - @passes.size }
-
-// Whether the attackers are to move, and won't have another turn in this attack.
-pub fn Game.is_last_turn(self) -> Bool { @kicks_left() == 1 and @phase is :running | :kicking(_) }
-
-// Whether the attackers are to kick without having run. A run never ends where it began.
-pub fn Game.has_stayed_put(self) -> Bool { @phase == :kicking(@position) }
 
 pub fn Game.team_to_move(self) -> Team? {
   claim (result is none) == (@phase == :attack_over)
@@ -122,6 +85,14 @@ pub fn Game.team_to_move(self) -> Team? {
     :attack_over => none
   }
 }
+
+pub fn Game.kicks_left(self) -> Int { kicks_per_attack - @passes.size }
+
+// Whether the attackers are to move, and won't have another turn in this attack.
+pub fn Game.is_last_turn(self) -> Bool { @kicks_left() == 1 and @phase is :running | :kicking(_) }
+
+// Whether the attackers are to kick without having run. A run never ends where it began.
+pub fn Game.has_stayed_put(self) -> Bool { @phase == :kicking(@position) }
 
 pub fn Game.allows(self, move: Move) -> Bool {
   // This says the same by phase, so that nothing can be done out of turn.
@@ -213,11 +184,44 @@ fn Game.start_next_attack(edit self) {
 
   attackers = @next_attackers()
   @attack += 1
-  @position = match @cup {
-    some(number) => start_of(@position.gluing, number, @attack / 2, attackers)
-    none => line_up.for_attack(@position.gluing, @attack)
-  }
-
+  @position = starting_position(@position.gluing, @cup, @attack, attackers)
   @passes = []
   @phase = :running
 }
+
+// In a cup, whoever ends one round starts the next.
+pub fn Game.next_attackers(self) -> Team {
+  if @cup is not none and @attack % 2 == 1 { @position.attackers() } else { @position.defenders() }
+}
+
+// How everyone stands as an attack starts. Attacks are numbered from 0.
+fn starting_position(gluing: Gluing, cup: CupNumber?, attack: Int, attackers: Team) -> Position {
+  match cup {
+    some(number) => start_of(gluing, number, attack / 2, attackers)
+    none => line_up.for_attack(gluing, attack)
+  }
+}
+
+pub fn Game.score(self, team: Team) -> Int {
+  claim result == goals_for(@goals, team)
+
+  @goals.count(goal => goal.scorer().team == team)
+}
+
+spec fn goals_for(goals: [Goal], team: Team) -> Int {
+  goals.count(goal => goal.shot.position.holder.team == team)
+}
+
+// Returns none until the match is over.
+pub fn Game.result(self) -> Result? {
+  claim if @cup is not none { result == @card.result() } else { result != :drawn }
+  claim every team: Team {
+    if @cup is none {
+      (result == :won(team)) == (goals_for(@goals, team) == goals_to_win)
+    }
+  }
+
+  if @cup is none { @first_to_three_result() } else { @card.result() }
+}
+
+pub fn Game.is_over(self) -> Bool { @result() is not none }
