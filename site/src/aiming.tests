@@ -1,6 +1,6 @@
 // Aiming a kick by the mouse, a finger and the keys.
 import json
-import test_tabs { BrowserTab, css, open_blank_tab, wait }
+import test_tabs { BrowserTab, css, wait }
 import ./commentary { forecast }
 import ./drawing/plane { Spot }
 import ./rules/field { Direction, Point }
@@ -8,8 +8,9 @@ import ./rules/game { Move }
 import ./rules/history { History }
 import ./rules/position { Run }
 import ./steps {
-  advice, caption, choose, click_spot, click_square, down_right, expect_gold_lines, heading,
-  hover_spot, hover_square, run_to, stands_on, start_with_friend, tap_spot, tap_square, up_right,
+  Device, advice, caption, choose, click_spot, click_square, down_right, expect_gold_lines, heading,
+  hover_spot, hover_square, open_match, run_to, stands_on, start_with_friend, tap_spot, tap_square,
+  up_right,
 }
 
 with test_tabs
@@ -20,20 +21,9 @@ const jos_chance: List<Move> = [:run(Run { child: :jo, dx: 1, dy: 2 }), :kick(:l
 
 const goal_words = "This kick crosses 2 seams and goes between the coats."
 
-fn open_match(saved: History, is_phone: Bool = false) -> BrowserTab {
-  tab = open_blank_tab()
-  if is_phone { tab.add_touch_screen() }
-  if is_phone { tab.resize(360, 740) } else { tab.resize(1280, 800) }
-  tab.set_reduced_motion(true)
-  tab.set_frame_rate(4)
-  tab.store(:tab, "match", json.encode(saved))
-  tab.visit("/")
-  tab
-}
-
-fn jo_stays_put(is_phone: Bool = false) -> BrowserTab {
-  tab = open_match(History { gluing: :plain, skill: none, moves: jos_chance }, is_phone)
-  if is_phone { tab.tap("Stay put") } else { choose(tab, "Stay put") }
+fn jo_stays_put(device: Device = :still_desktop) -> BrowserTab {
+  tab = open_match(History { gluing: :plain, skill: none, moves: jos_chance }, device)
+  if device.has_touch { tab.tap("Stay put") } else { choose(tab, "Stay put") }
   tab
 }
 
@@ -60,7 +50,7 @@ test "a click just off a gold line, where it passes a corner, scores" {
 test "two taps just off a gold line, where it passes a corner, score" {
   set_time_limit(120s)
   spot = each(beside_corners)
-  tab = jo_stays_put(is_phone: true)
+  tab = jo_stays_put(:phone)
   tap_spot(tab, spot)
   expect caption(tab) == "{goal_words} Tap again to do it."
   tap_spot(tab, spot)
@@ -84,7 +74,7 @@ fn expect_jo_still_to_kick(tab: BrowserTab) {
 
 test "choosing the child with the ball makes no kick, by the mouse, a finger or the keys" {
   set_time_limit(120s)
-  tab = jo_stays_put(is_phone: true)
+  tab = jo_stays_put(:phone)
   click_square(tab, 10, 3)
   expect_jo_still_to_kick(tab)
   for _ in 0..2 {
@@ -152,7 +142,7 @@ fn jo_by_twisted_seam() -> BrowserTab {
     :stand_firm,
     :run(Run { child: :gus, dx: 0, dy: -4 }),
   ]
-  tab = open_match(History { gluing: :twisted_ends, skill: none, moves })
+  tab = open_match(History { gluing: :twisted_ends, skill: none, moves }, :still_desktop)
   expect stands_on(tab, "jo", 10, 5) and stands_on(tab, "gus", 2, 1)
   tab
 }
@@ -188,7 +178,7 @@ fn expect_both_shots(tab: BrowserTab) {
 
 test "the gold lines stay while a kick that doesn't score is pointed at, but a shot shows alone" {
   set_time_limit(120s)
-  tab = open_match(History { gluing: :plain, skill: none, moves: jos_chance })
+  tab = open_match(History { gluing: :plain, skill: none, moves: jos_chance }, :still_desktop)
   tab.point_at("Stay put", 10.0, 20.0)
   choose(tab, "Stay put")
   expect advice(tab) == "Jo can score. Kick along a gold line."
@@ -218,7 +208,7 @@ test "all round a corner, a click makes just the kick that pointing there shows"
 
   // A shot passes the first corner, and the second is the ball's own, on a seam.
   corner = each(Spot { x: 5.0, y: 2.0 }, Spot { x: 11.0, y: 3.0 })
-  tab = open_match(saved)
+  tab = open_match(saved, :still_desktop)
   for (x, y) in [(0.23, -0.23), (0.24, -0.24), (-0.01, -0.01), (-0.01, 0.01), (0.01, 0.01)] {
     spot = corner + Spot { x, y }
     hover_spot(tab, spot)
@@ -237,7 +227,7 @@ test "all round a corner, a click makes just the kick that pointing there shows"
 }
 
 test "a mouse that's left by a gold line after a run shows the shot that a click would make" {
-  tab = open_match(History { gluing: :plain, skill: none, moves: jos_chance })
+  tab = open_match(History { gluing: :plain, skill: none, moves: jos_chance }, :still_desktop)
   tab.click("Gus")
   click_spot(tab, Spot { x: 3.141, y: 6.859 })
   expect stands_on(tab, "gus", 3, 6) and caption(tab) == goal_words
@@ -259,7 +249,7 @@ test "a coat isn't the goal, so pointing at one kicks toward it" {
 
 test "a second tap makes a kick just if it means the same one as the first" {
   set_time_limit(120s)
-  tab = jo_stays_put(is_phone: true)
+  tab = jo_stays_put(:phone)
   for (x, y, words) in [
     (2, 5, "This kick is intercepted by Pip."),  // This is Gus, whom no pass reaches.
     (1, 3, "This kick crosses 1 seam and reaches Fern."),

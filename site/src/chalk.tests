@@ -1,9 +1,8 @@
-import json
 import test_tabs { css }
 import ./rules/field { Gluing }
 import ./rules/helpers { long_attack, played }
 import ./rules/history { History }
-import ./steps { advice, caption, choose, hover_square, open_saved, run_to, start_with_friend }
+import ./steps { advice, caption, choose, hover_square, open_match, run_to, start_with_friend }
 
 with test_tabs
 
@@ -98,7 +97,7 @@ test "a dot is big just if a pass there would keep the attack going" {
     saved = History { ..attack, moves: attack.moves[..size] }
     :run(Run { child, .. }) = attack.moves[size] else continue
     game = saved.game()
-    tab = open_saved(json.encode(saved))
+    tab = open_match(saved)
     tab.click(child.label)
     runs = game.position.runs(child.team).filter(run => run.child == child)
     reached = Set.of(runs.map(run => game.position.landing(run)))

@@ -1,5 +1,4 @@
 // Where the cross at the end of a lost kick is seen. The children are drawn over it.
-import json
 import test_tabs { BoundingBox, BrowserTab, css }
 import ./drawing/plane { Spot, fold_spot }
 import ./rules/field { Gluing, Point }
@@ -9,7 +8,7 @@ import ./rules/history { History }
 import ./rules/pass { Pass, choices }
 import ./rules/position { Position, Run }
 import ./rules/teams { Team }
-import ./steps { click_square, hover_square, open_saved, start_with_friend }
+import ./steps { click_square, hover_square, open_match, start_with_friend }
 
 with test_tabs
 
@@ -69,7 +68,7 @@ test "no child of either team hides a cross, as a kick is offered, aimed or lost
   pass = kick_lost_on(saved.game(), team) else panic("that stage has such a kick")
   lanes = lost_kicks(pass.position).size
 
-  tab = open_saved(json.encode(saved))
+  tab = open_match(saved)
   expect clear_crosses(tab, gluing).map(point => gluing.fold(point))
     == lost_kicks(pass.position).map(lost => lost.last_square())
   Point { x, y } = pass.point_at(1)
@@ -95,7 +94,7 @@ test "a child whose run is only pointed at hides no cross on the square that the
   run = run_from_a_cross(saved.game()) else panic("that stage has such a run")
   after = saved.game().position.after(run)
 
-  tab = open_saved(json.encode(saved))
+  tab = open_match(saved)
   tab.click(run.child.label)
   hover_square(tab, after.square_of(run.child).x, after.square_of(run.child).y)
   expect clear_crosses(tab, gluing).map(point => gluing.fold(point))

@@ -1,5 +1,4 @@
 // Cups as the page shows them.
-import json
 import test_tabs { BrowserTab, becomes_true, css, wait }
 import ./rules/cup { start_of }
 import ./rules/game { Move }
@@ -9,7 +8,7 @@ import ./rules/pass { choices }
 import ./rules/position { Position }
 import ./rules/teams { Child }
 import ./steps {
-  advice, choose, expect_everyone_at, heading, open_saved, scores, stage_of_match, start_cup,
+  advice, choose, expect_everyone_at, heading, open_match, scores, stage_of_match, start_cup,
   start_with_friend,
 }
 
@@ -32,11 +31,7 @@ fn is_only_current(tab: BrowserTab, team: Team, round: Int) -> Bool {
     and tab.count(css(".cup-card .{team.name} td:nth-of-type({round})[aria-current='true']")) == 1
 }
 
-fn open_cup(attacks: [Int]) -> BrowserTab {
-  tab = open_saved(json.encode(cup_after(:twisted_ends, 77, attacks)))
-  tab.set_frame_rate(4)
-  tab
-}
+fn open_cup(attacks: [Int]) -> BrowserTab { open_match(cup_after(:twisted_ends, 77, attacks)) }
 
 // Makes the first run that's allowed, by the keys, and then loses the ball.
 fn lose_the_ball(tab: BrowserTab, start: Position) {
@@ -103,7 +98,7 @@ test "three goals don't end a cup, and all of eight can be replayed" {
 
 test "a screen reader is told what each cell means" {
   cup = cup_after(:plain, 9999, [4, miss, 2])
-  tab = open_saved(json.encode(History { ..cup, moves: cup.moves + [Move.play_on] }))
+  tab = open_match(History { ..cup, moves: cup.moves + [Move.play_on] })
   expect tab.texts(css(".cup-card th[scope='col']"))
     == ["Cup 9999", "Round 1", "Round 2", "Round 3", "Round 4", "Kicks"]
   expect tab.texts(css(".cup-card th[scope='row']")) == ["Reds", "Blues"]
@@ -117,7 +112,8 @@ test "the card changes only once the ball stops" {
   (kicks, row) = each((3, "3 . . . = 3"), (miss, "× . . . = 0"))
   var cup = cup_after(:plain, 8, [kicks])
   some(:kick(direction)) = cup.moves.pop() else panic("an attack ends with a kick")
-  tab = open_saved(json.encode(cup))
+  tab = open_match(cup)
+  tab.set_frame_rate(60)
   tab.click(css(".compass [aria-label^='Kick {direction.name.replace("_", " ")}:']"))
   wait(300ms)
   expect row_of(tab, :red) == ". . . . = 0"

@@ -1,11 +1,10 @@
 // What shows together on a phone, upright and sideways.
-import json
 import test_tabs { BrowserTab, css, open_tab }
 import ./rules/game { Move }
 import ./rules/helpers { cup_after, miss }
 import ./rules/history { History }
 import ./rules/position { Run }
-import ./steps { open_saved, pixels }
+import ./steps { open_match, pixels }
 
 with test_tabs
 
@@ -49,7 +48,7 @@ test "the field, the card and the buttons show together at each stage of a cup's
   cup = cup_after(:twisted_both, 9999, [3, 3, 3, 3, 3, 3, 3, 4])
 
   // These are the last turn's run and kick, the defenders' turn before it, and full time.
-  tab = open_saved(json.encode(History { ..cup, moves: cup.moves[..cup.moves.size - each(0..4)] }))
+  tab = open_match(History { ..cup, moves: cup.moves[..cup.moves.size - each(0..4)] })
   tab.resize(screen.0, screen.1)
   expect_match_in_view(tab, screen, true)
 }
@@ -61,11 +60,7 @@ test "the field and the buttons show together at each stage of a First to 3" {
     :run(Run { child: :jo, dx: 1, dy: 2 }), :kick(:left), :stand_firm,
     :run(Run { child: :gus, dx: 1, dy: 0 }), :kick(:up_right),
   ]
-  tab = open_saved(json.encode(History {
-    gluing: :plain,
-    skill: none,
-    moves: moves[..each(1, 2, 3, 5)],
-  }))
+  tab = open_match(History { gluing: :plain, skill: none, moves: moves[..each(1, 2, 3, 5)] })
 
   tab.resize(screen.0, screen.1)
   expect_match_in_view(tab, screen, false)
@@ -82,7 +77,7 @@ test "the buttons show with the field and the card, before and after staying put
     History { gluing: :twisted_ends, skill: none, cup: 4, moves },
     History { gluing: :plain, skill: none, cup: 22 },
   )
-  tab = open_saved(json.encode(saved))
+  tab = open_match(saved)
   tab.resize(screen.0, screen.1)
   expect_match_in_view(tab, screen, true)
 }
@@ -101,7 +96,7 @@ test "a match starts with its score in view, however far the setup was scrolled"
 test "a wrong cup number shows with its message and the button that it disables" {
   set_time_limit(120s)
   screen = each(screens[..] + [(1280, 800)])
-  tab = open_saved(json.encode(cup_after(:plain, 42, [miss])))
+  tab = open_match(cup_after(:plain, 42, [miss]))
   tab.resize(screen.0, screen.1)
   tab.click("New match")
   tab.type("Cup number", "0")

@@ -1,11 +1,10 @@
-import json
-import test_tabs { css, open_blank_tab, wait }
+import test_tabs { css, wait }
 import ./commentary { forecast }
 import ./rules/game { Move }
 import ./rules/history { History }
 import ./rules/position { Run }
 import ./steps {
-  advice, caption, click_square, give_jo_a_shot, heading, open_saved, pixels, stands_on,
+  advice, caption, click_square, give_jo_a_shot, heading, open_match, open_page, pixels, stands_on,
   start_with_friend, take_spare_turns, tap_square,
 }
 
@@ -23,11 +22,8 @@ test "a turn can be played with the keys, whose cursor crosses a twisted seam" {
 }
 
 test "on a phone, one tap shows a move and a second makes it" {
-  tab = open_blank_tab()
-  tab.add_touch_screen()
+  tab = open_page(:phone)
   tab.resize(390, 800)
-  tab.set_reduced_motion(true)
-  tab.visit("/")
   expect tab.bounding_box("Kick off").y < 760.0
   tab.tap("Kick off")
   expect not tab.overflows_horizontally(css("html"))
@@ -51,7 +47,7 @@ test "on a phone, both of a run's sentences show, and leave the true field clear
     :run(Run { child: :ravi, dx: 2, dy: 2 }),
   ]
 
-  tab = open_saved(json.encode(History { gluing: :plain, skill: none, moves }))
+  tab = open_match(History { gluing: :plain, skill: none, moves })
   tab.resize(across, down)
   tap_square(tab, 2, 5)
   tap_square(tab, 1, 5)
@@ -78,11 +74,7 @@ test "the keys preview the last kick" {
 }
 
 test "a first tap previews the last kick" {
-  tab = open_blank_tab()
-  tab.add_touch_screen()
-  tab.set_reduced_motion(true)
-  tab.visit("/")
-  for button in ["Doughnut", "A friend", "Kick off"] { tab.tap(button) }
+  tab = start_with_friend("Doughnut", :tablet)
   take_spare_turns(tab, 3)
   tap_square(tab, 9, 1)
   tap_square(tab, 10, 3)
@@ -95,11 +87,8 @@ test "a first tap previews the last kick" {
 }
 
 test "a square that was tapped for a run isn't aimed at after staying put" {
-  tab = open_blank_tab()
-  tab.add_touch_screen()
-  tab.set_reduced_motion(true)
-  tab.visit("/")
-  for button in ["Doughnut", "A friend", "Kick off", "Jo"] { tab.tap(button) }
+  tab = start_with_friend("Doughnut", :tablet)
+  tab.tap("Jo")
   tap_square(tab, 10, 3)
   tab.tap("Stay put")
   expect heading(tab) == "Reds: kick the ball" and caption(tab) == ""
@@ -135,7 +124,7 @@ test "tabbing either way through the kicks previews just the one that has the fo
     moves: [:run(Run { child: :jo, dx: 1, dy: 2 })],
   }
 
-  tab = open_saved(json.encode(saved))
+  tab = open_match(saved)
   tab.focus(from)
   for direction in directions {
     tab.press(key)

@@ -1,11 +1,10 @@
-import json
 import random
 import test_tabs { BrowserTab, becomes_true, css, wait }
 import ./rules/field { Point }
 import ./rules/game { Move }
 import ./rules/history { History }
 import ./rules/pass { choices }
-import ./steps { choose, heading, open_saved, run_to, score_with_jo, start_with_friend }
+import ./steps { choose, heading, open_match, run_to, score_with_jo, start_with_friend }
 
 with test_tabs
 
@@ -88,8 +87,7 @@ test "during each pass, every child is on their own square of each field that it
   gluing = each(Gluing.all)
   saved = random_goal(gluing, each(0..2))
   legs = unroll(saved.game().passes)
-  tab = open_saved(json.encode(saved))
-  tab.set_frame_rate(4)
+  tab = open_match(saved)
   tab.click(css(".goals button"))
   for i, leg in legs {
     expect becomes_true(5s, () => tab.count(css(".unrolled .leg")) == i + 1)

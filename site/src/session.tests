@@ -1,12 +1,12 @@
 import json
-import test_tabs { BrowserTab, becomes_true, css, open_tab, wait }
+import test_tabs { BrowserTab, becomes_true, css, wait }
+import ./commentary
 import ./rules/position { Run }
 import ./rules/threats { shots }
 import ./steps {
-  advice, choose, click_square, heading, open_saved, run_to, scores, stage_of_match, stands_on,
-  start,
+  advice, choose, click_square, heading, open_match, open_page, run_to, scores, stage_of_match,
+  stands_on, start,
 }
-import ./commentary
 
 with test_tabs
 
@@ -76,8 +76,7 @@ test "at every skill and on every gluing, one of the page's children closes two 
   before = History { gluing: each(Gluing.all), skill: each(Skill.all), moves }
   expect shots(before.game().position).count(shot => shot.seams() > 0) == 2
 
-  tab = open_saved(json.encode(before))
-  tab.set_frame_rate(4)
+  tab = open_match(before)
   expect tab.count(css(".trail.shot")) == 2
   expect becomes_true(5s, () => heading(tab) == "Reds: move a child")
   expect tab.count(css(".plane .shot")) == 0
@@ -87,7 +86,7 @@ test "at every skill and on every gluing, one of the page's children closes two 
 
 test "a saved match that can't be read leaves the first screen" {
   text = each(`{"gluing": "pretzel"}`, `{"gluing": "plain", "cup": 0}`)
-  expect open_saved(text).is_visible("Kick off")
+  expect open_page(stored: text).is_visible("Kick off")
 }
 
 // On the Doughnut, the Reds lose the ball. Then Lina passes to Ravi, who scores.
@@ -98,7 +97,7 @@ const blue_goal: List<Move> = [
 ]
 
 test "a reload keeps the gluing, the friend, the Blues' goal and the latest move" {
-  tab = open_saved(json.encode(History { gluing: :plain, skill: none, moves: blue_goal }))
+  tab = open_match(History { gluing: :plain, skill: none, moves: blue_goal })
   expect heading(tab) == "Ravi scores!" and scores(tab) == ["0", "1"]
   choose(tab, "Play on")
   tab.reload()
@@ -109,8 +108,8 @@ test "a reload keeps the gluing, the friend, the Blues' goal and the latest move
 }
 
 test "a match that was saved before there were cups loads as a First to 3, where it left off" {
-  tab = open_saved(
-    `{"gluing":"plain","skill":"hard","moves":[{"run":{"child":"gus","dx":-1,"dy":0}},`
+  tab = open_page(
+    stored: `{"gluing":"plain","skill":"hard","moves":[{"run":{"child":"gus","dx":-1,"dy":0}},`
       + `{"kick":"right"},"play_on",{"run":{"child":"ravi","dx":1,"dy":2}},{"kick":"left"},`
       + `"stand_firm",{"run":{"child":"pip","dx":1,"dy":0}},{"kick":"up_right"},"play_on"]}`
   )
@@ -126,7 +125,7 @@ test "a saved move that breaks a rule is skipped" {
     :run(Run { child: :gus, dx: 3, dy: 0 }),
     :run(Run { child: :jo, dx: 1, dy: 2 }),
   ]
-  tab = open_saved(json.encode(History { gluing: :plain, skill: none, moves }))
+  tab = open_match(History { gluing: :plain, skill: none, moves })
   expect heading(tab) == "Reds: kick the ball" and tab.is_visible("4 kicks left")
   expect stands_on(tab, "lina", 4, 3)
     and stands_on(tab, "gus", 2, 5)
@@ -148,7 +147,7 @@ fn one_sided_match() -> History {
 }
 
 test "the third goal wins, and the next match starts from nothing" {
-  tab = open_saved(json.encode(one_sided_match()))
+  tab = open_match(one_sided_match())
   expect heading(tab) == "Reds win 3–0!"
     and scores(tab) == ["3", "0"]
     and tab.is_visible("Full time")
@@ -162,7 +161,8 @@ test "the third goal wins, and the next match starts from nothing" {
 
 test "a goal isn't lost by a reload while the ball is rolling" {
   moves: List<Move> = blue_goal[..blue_goal.size - 1]
-  tab = open_saved(json.encode(History { gluing: :plain, skill: none, moves }))
+  tab = open_match(History { gluing: :plain, skill: none, moves })
+  tab.set_frame_rate(60)
   tab.click("Kick up right: goal!")
   wait(500ms)
   expect scores(tab) == ["0", "0"]
@@ -185,7 +185,8 @@ test "every kind of move outlasts a reload, however soon it comes" {
   ]
   (played, button, keys, move) = each(cases)
   var expected = History { gluing: :plain, skill: none, moves: blue_goal[..played] }
-  tab = open_saved(json.encode(expected))
+  tab = open_match(expected)
+  tab.set_frame_rate(60)
   if played == 0 { tab.click("Kick off") }
   tab.press_in(button, "enter")
   for key in keys { tab.press(key) }

@@ -2,7 +2,7 @@ import json
 import test_tabs { BrowserTab, css, open_tab }
 import ./rules/cup { start_of }
 import ./rules/helpers { cup_after, miss }
-import ./steps { expect_everyone_at, heading, open_saved, scores, stage_of_match, start_cup }
+import ./steps { expect_everyone_at, heading, open_match, scores, stage_of_match, start_cup }
 
 with test_tabs
 
@@ -57,7 +57,7 @@ test "anything but a whole number from 1 to 9999 stops a cup from kicking off" {
 
 test "a match can be resumed, unchanged, while the cup number is wrong" {
   cup = cup_after(:plain, 42, [3, miss, 2])
-  tab = open_saved(json.encode(cup))
+  tab = open_match(cup)
   tab.click("New match")
   tab.type("Cup number", each("0", "10000", "1.5", "-3", ""))
   tab.click("Resume match")

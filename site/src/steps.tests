@@ -1,34 +1,54 @@
 // The steps that page tests share.
-import test_tabs { BrowserTab, css, open_tab, wait }
+import json
+import test_tabs { BrowserTab, css, open_blank_tab, wait }
 import ./drawing/plane { Spot, middle_of }
 import ./rules/field { Point }
+import ./rules/history { History }
 import ./rules/position { Position }
 import ./rules/teams { Child }
 
-pub fn start_with_friend(gluing: Str) -> BrowserTab { start(gluing, "A friend") }
+// Where motion is reduced, a move is made at once.
+pub table Device | width: Int | height: Int | has_touch: Bool | reduces_motion: Bool {
+  desktop        | 1280       | 800         | false           | false
+  still_desktop  | 1280       | 800         | false           | true
+  tablet         | 1280       | 800         | true            | true
+  phone          | 360        | 740         | true            | true
+}
 
-pub fn start(gluing: Str, opponent: Str) -> BrowserTab {
-  tab = open_tab("/")
+// `stored` is the text of the tab's saved match. There are few frames, to keep the tests quick.
+pub fn open_page(device: Device = :desktop, stored: Str? = none) -> BrowserTab {
+  tab = open_blank_tab()
+  if device.has_touch { tab.add_touch_screen() }
+  tab.resize(device.width, device.height)
+  tab.set_reduced_motion(device.reduces_motion)
   tab.set_frame_rate(4)
-  tab.click(gluing)
-  tab.click(opponent)
-  tab.click("Kick off")
+  tab.store(:tab, "match", stored)
+  tab.visit("/")
+  tab
+}
+
+pub fn open_match(saved: History, device: Device = :desktop) -> BrowserTab {
+  open_page(device, stored: json.encode(saved))
+}
+
+pub fn start_with_friend(gluing: Str, device: Device = :desktop) -> BrowserTab {
+  start(gluing, "A friend", device)
+}
+
+pub fn start(gluing: Str, opponent: Str, device: Device = :desktop) -> BrowserTab {
+  tab = open_page(device)
+  for button in [gluing, opponent, "Kick off"] {
+    if device.has_touch { tab.tap(button) } else { tab.click(button) }
+  }
+
   tab
 }
 
 pub fn start_cup(gluing: Str, opponent: Str, number: Str) -> BrowserTab {
-  tab = open_tab("/")
-  tab.set_frame_rate(4)
+  tab = open_page()
   for button in [gluing, opponent, "Cup"] { tab.click(button) }
   tab.type("Cup number", number)
   tab.click("Kick off")
-  tab
-}
-
-pub fn open_saved(text: Str) -> BrowserTab {
-  tab = open_tab("/")
-  tab.store(:tab, "match", text)
-  tab.reload()
   tab
 }
 
