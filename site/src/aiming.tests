@@ -7,25 +7,15 @@ import ./rules/field { Direction, Point }
 import ./rules/game { Move }
 import ./rules/history { History }
 import ./rules/position { Run }
+import ./situations { down_right, jos_turn, open_jos_kick, up_right }
 import ./steps {
-  Device, advice, caption, choose, click_spot, click_square, down_right, expect_gold_lines, heading,
-  hover_spot, hover_square, open_match, run_to, stands_on, start_with_friend, tap_spot, tap_square,
-  up_right,
+  advice, caption, choose, click_spot, click_square, expect_gold_lines, heading, hover_spot,
+  hover_square, open_match, run_to, stands_on, start_with_friend, tap_spot, tap_square,
 }
 
 with test_tabs
 
-// On the Doughnut, Jo takes a pass on (10, 3) and the Blues stand firm. She has two shots, and a
-// pass right to Fern.
-const jos_chance: List<Move> = [:run(Run { child: :jo, dx: 1, dy: 2 }), :kick(:left), :stand_firm]
-
 const goal_words = "This kick crosses 2 seams and goes between the coats."
-
-fn jo_stays_put(device: Device = :still_desktop) -> BrowserTab {
-  tab = open_match(History { gluing: :plain, skill: none, moves: jos_chance }, device)
-  if device.has_touch { tab.tap("Stay put") } else { choose(tab, "Stay put") }
-  tab
-}
 
 // These are a fifth of a square to either side of a corner that each of Jo's shots passes.
 const beside_corners = [
@@ -38,7 +28,7 @@ const beside_corners = [
 test "a click just off a gold line, where it passes a corner, scores" {
   set_time_limit(120s)
   spot = each(beside_corners)
-  tab = jo_stays_put()
+  tab = open_jos_kick()
   hover_square(tab, 5, 1)
   expect caption(tab) == "This kick is intercepted by Pip."
   hover_spot(tab, spot)
@@ -50,7 +40,7 @@ test "a click just off a gold line, where it passes a corner, scores" {
 test "two taps just off a gold line, where it passes a corner, score" {
   set_time_limit(120s)
   spot = each(beside_corners)
-  tab = jo_stays_put(:phone)
+  tab = open_jos_kick(:phone)
   tap_spot(tab, spot)
   expect caption(tab) == "{goal_words} Tap again to do it."
   tap_spot(tab, spot)
@@ -74,7 +64,7 @@ fn expect_jo_still_to_kick(tab: BrowserTab) {
 
 test "choosing the child with the ball makes no kick, by the mouse, a finger or the keys" {
   set_time_limit(120s)
-  tab = jo_stays_put(:phone)
+  tab = open_jos_kick(:phone)
   click_square(tab, 10, 3)
   expect_jo_still_to_kick(tab)
   for _ in 0..2 {
@@ -106,7 +96,7 @@ fn last_move(tab: BrowserTab) -> Move? {
 
 test "at the edge, Right passes right, and so does a click on the square across the seam" {
   set_time_limit(120s)
-  tab = jo_stays_put()
+  tab = open_jos_kick()
   if each(true, false) {
     press_on_field(tab, ["right"])
     expect caption(tab) == "This kick crosses 1 seam and reaches Fern."
@@ -121,13 +111,13 @@ test "at the edge, Right passes right, and so does a click on the square across 
 }
 
 test "a gold line across the seam still scores" {
-  tab = jo_stays_put()
+  tab = open_jos_kick()
   click_square(tab, 0, 2)
   expect heading(tab) == "Jo scores!" and last_move(tab) == :kick(:up_right)
 }
 
 test "the keys start from the ball while the mouse rests on a kick's button" {
-  tab = jo_stays_put()
+  tab = open_jos_kick()
   tab.hover("Kick up left: cut out")
   tab.focus(css("#field"))
   tab.press("right")
@@ -178,7 +168,7 @@ fn expect_both_shots(tab: BrowserTab) {
 
 test "the gold lines stay while a kick that doesn't score is pointed at, but a shot shows alone" {
   set_time_limit(120s)
-  tab = open_match(History { gluing: :plain, skill: none, moves: jos_chance }, :still_desktop)
+  tab = open_match(jos_turn, :still_desktop)
   tab.point_at("Stay put", 10.0, 20.0)
   choose(tab, "Stay put")
   expect advice(tab) == "Jo can score. Kick along a gold line."
@@ -204,7 +194,7 @@ test "the gold lines stay while a kick that doesn't score is pointed at, but a s
 
 test "all round a corner, a click makes just the kick that pointing there shows" {
   set_time_limit(120s)
-  saved = History { gluing: :plain, skill: none, moves: jos_chance + [Move.stay_put] }
+  saved = History { ..jos_turn, moves: jos_turn.moves + [Move.stay_put] }
 
   // A shot passes the first corner, and the second is the ball's own, on a seam.
   corner = each(Spot { x: 5.0, y: 2.0 }, Spot { x: 11.0, y: 3.0 })
@@ -227,7 +217,7 @@ test "all round a corner, a click makes just the kick that pointing there shows"
 }
 
 test "a mouse that's left by a gold line after a run shows the shot that a click would make" {
-  tab = open_match(History { gluing: :plain, skill: none, moves: jos_chance }, :still_desktop)
+  tab = open_match(jos_turn, :still_desktop)
   tab.click("Gus")
   click_spot(tab, Spot { x: 3.141, y: 6.859 })
   expect stands_on(tab, "gus", 3, 6) and caption(tab) == goal_words
@@ -237,7 +227,7 @@ test "a mouse that's left by a gold line after a run shows the shot that a click
 }
 
 test "a coat isn't the goal, so pointing at one kicks toward it" {
-  tab = jo_stays_put()
+  tab = open_jos_kick()
   for row in [1, 5] {
     hover_square(tab, 6, row)
     expect caption(tab) == "This kick crosses 1 seam and is intercepted by Lina."
@@ -249,7 +239,7 @@ test "a coat isn't the goal, so pointing at one kicks toward it" {
 
 test "a second tap makes a kick just if it means the same one as the first" {
   set_time_limit(120s)
-  tab = jo_stays_put(:phone)
+  tab = open_jos_kick(:phone)
   for (x, y, words) in [
     (2, 5, "This kick is intercepted by Pip."),  // This is Gus, whom no pass reaches.
     (1, 3, "This kick crosses 1 seam and reaches Fern."),
@@ -265,7 +255,7 @@ test "a second tap makes a kick just if it means the same one as the first" {
 
 test "a key does nothing while Alt or Ctrl is held, and Space makes the kick" {
   set_time_limit(120s)
-  tab = jo_stays_put()
+  tab = open_jos_kick()
   for key in ["alt+up", "ctrl+right"] {
     press_on_field(tab, [key])
     expect caption(tab) == "" and tab.count(css(".key-cursor")) == 0

@@ -1,7 +1,8 @@
 import test_tabs { css, open_tab, wait }
+import ./situations { score_with_jo }
 import ./steps {
-  advice, caption, choose, click_square, heading, hover_square, run_to, score_with_jo, scores,
-  stands_on, start_with_friend,
+  advice, caption, choose, click_square, heading, hover_square, run_to, scores, stands_on,
+  start_with_friend,
 }
 
 with test_tabs

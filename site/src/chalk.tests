@@ -2,7 +2,8 @@ import test_tabs { css }
 import ./rules/field { Gluing }
 import ./rules/helpers { long_attack, played }
 import ./rules/history { History }
-import ./steps { advice, caption, choose, hover_square, open_match, run_to, start_with_friend }
+import ./situations { pass_to_jo }
+import ./steps { advice, caption, hover_square, open_match, run_to, start_with_friend }
 
 with test_tabs
 
@@ -72,8 +73,7 @@ test "an aimed kick is drawn straight over the copies, and mirrored on the true 
 
 test "a defender sees which shots a placement would leave" {
   tab = start_with_friend("Klein bottle")
-  run_to(tab, "Jo", 10, 3)
-  choose(tab, "Kick left: to Jo")
+  pass_to_jo(tab)
   expect tab.count(css(".trail.shot")) == 2
   expect advice(tab) == "Jo has 2 shots. Get a defender on or beside each gold line."
   tab.click("Ravi")

@@ -1,8 +1,9 @@
 // What the page says and draws when an attack has one kick left.
 import test_tabs { BrowserTab, css }
+import ./situations { down_right, pass_to_gus_with_fern_on, pass_to_jo, take_spare_turns, up_right }
 import ./steps {
-  advice, caption, choose, click_square, down_right, expect_gold_lines, heading, hover_square,
-  pass_to_gus_with_fern_on, run_to, start_with_friend, take_spare_turns, up_right,
+  advice, caption, choose, click_square, expect_gold_lines, heading, hover_square, run_to,
+  start_with_friend,
 }
 
 with test_tabs
@@ -82,8 +83,7 @@ test "the last kick offers no shot that both teammates would have to step out of
 test "in the last turn, every square that the runner can reach has the small dot" {
   tab = start_with_friend("Doughnut")
   take_spare_turns(tab, 2)
-  run_to(tab, "Jo", 10, 3)
-  choose(tab, "Kick left: to Jo")
+  pass_to_jo(tab)
   choose(tab, "Stand firm")
   tab.click("Gus")
   expect tab.count(css(".landing")) == 33

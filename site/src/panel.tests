@@ -4,6 +4,7 @@ import ./rules/game { Move }
 import ./rules/helpers { cup_after, miss }
 import ./rules/history { History }
 import ./rules/position { Run }
+import ./situations { jos_turn }
 import ./steps { open_match, pixels }
 
 with test_tabs
@@ -56,10 +57,7 @@ test "the field, the card and the buttons show together at each stage of a cup's
 test "the field and the buttons show together at each stage of a First to 3" {
   set_time_limit(120s)
   screen = each(screens)
-  moves: List<Move> = [
-    :run(Run { child: :jo, dx: 1, dy: 2 }), :kick(:left), :stand_firm,
-    :run(Run { child: :gus, dx: 1, dy: 0 }), :kick(:up_right),
-  ]
+  moves = jos_turn.moves + [Move.run(Run { child: :gus, dx: 1, dy: 0 }), Move.kick(:up_right)]
   tab = open_match(History { gluing: :plain, skill: none, moves: moves[..each(1, 2, 3, 5)] })
 
   tab.resize(screen.0, screen.1)

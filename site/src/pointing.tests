@@ -3,9 +3,10 @@ import ./commentary { forecast }
 import ./rules/game { Move }
 import ./rules/history { History }
 import ./rules/position { Run }
+import ./situations { give_jo_a_shot, jos_pass, take_spare_turns }
 import ./steps {
-  advice, caption, click_square, give_jo_a_shot, heading, open_match, open_page, pixels, stands_on,
-  start_with_friend, take_spare_turns, tap_square,
+  advice, caption, click_square, heading, open_match, open_page, pixels, stands_on,
+  start_with_friend, tap_square,
 }
 
 with test_tabs
@@ -41,12 +42,7 @@ test "on a phone, one tap shows a move and a second makes it" {
 test "on a phone, both of a run's sentences show, and leave the true field clear" {
   set_time_limit(120s)
   (across, down) = each((320, 568), (360, 640), (360, 740), (390, 800), (667, 375), (800, 380))
-  moves: List<Move> = [
-    :run(Run { child: :jo, dx: 1, dy: 2 }),
-    :kick(:left),
-    :run(Run { child: :ravi, dx: 2, dy: 2 }),
-  ]
-
+  moves = jos_pass + [Move.run(Run { child: :ravi, dx: 2, dy: 2 })]
   tab = open_match(History { gluing: :plain, skill: none, moves })
   tab.resize(across, down)
   tap_square(tab, 2, 5)
@@ -118,12 +114,7 @@ test "a goal isn't forecast once the focus has moved on to undoing the run" {
 test "tabbing either way through the kicks previews just the one that has the focus" {
   (from, key) = each(("See all copies", "tab"), ("Undo run", "shift+tab"))
   directions: List<Direction> = if key == "tab" { Direction.all } else { Direction.all.reversed() }
-  saved = History {
-    gluing: :twisted_ends,
-    skill: none,
-    moves: [:run(Run { child: :jo, dx: 1, dy: 2 })],
-  }
-
+  saved = History { gluing: :twisted_ends, skill: none, moves: jos_pass[..1] }
   tab = open_match(saved)
   tab.focus(from)
   for direction in directions {

@@ -4,7 +4,8 @@ import ./rules/field { Point }
 import ./rules/game { Move }
 import ./rules/history { History }
 import ./rules/pass { choices }
-import ./steps { choose, heading, open_match, run_to, score_with_jo, start_with_friend }
+import ./situations { pass_to_jo, score_with_jo }
+import ./steps { choose, heading, open_match, run_to, start_with_friend }
 
 with test_tabs
 
@@ -35,8 +36,7 @@ test "a goal replays as straight lines that join, and can be watched again later
 
 test "a child who passed and then ran is on the true field once in the replay" {
   tab = start_with_friend("Klein bottle")
-  run_to(tab, "Jo", 10, 3)
-  choose(tab, "Kick left: to Jo")
+  pass_to_jo(tab)
   choose(tab, "Stand firm")
   run_to(tab, "Fern", 2, 1)
   choose(tab, "Kick up right: goal!")

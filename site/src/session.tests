@@ -3,6 +3,7 @@ import test_tabs { BrowserTab, becomes_true, css, wait }
 import ./commentary
 import ./rules/position { Run }
 import ./rules/threats { shots }
+import ./situations { jos_pass, pass_to_jo }
 import ./steps {
   advice, choose, click_square, heading, open_match, open_page, run_to, scores, stage_of_match,
   stands_on, start,
@@ -19,8 +20,7 @@ fn give_ball_to_page(tab: BrowserTab) {
 
 test "the page closes a shot that wraps" {
   tab = start("Klein bottle", "Easy")
-  run_to(tab, "Jo", 10, 3)
-  tab.click("Kick left: to Jo")
+  pass_to_jo(tab, then_wait: 0s)
   expect becomes_true(2s, () => tab.count(css(".trail.shot")) == 2)
   expect becomes_true(5s, () => heading(tab) == "Reds: move a child")
   expect tab.count(css(".trail.shot")) == 0
@@ -71,9 +71,8 @@ test "a match outlasts a reload, even in the page's turn" {
 }
 
 test "at every skill and on every gluing, one of the page's children closes two wrapped shots" {
-  // Jo takes a pass on (10, 3), and Pip stands between her and the goal.
-  moves: List<Move> = [:run(Run { child: :jo, dx: 1, dy: 2 }), :kick(:left)]
-  before = History { gluing: each(Gluing.all), skill: each(Skill.all), moves }
+  // Pip stands between Jo and the goal.
+  before = History { gluing: each(Gluing.all), skill: each(Skill.all), moves: jos_pass }
   expect shots(before.game().position).count(shot => shot.seams() > 0) == 2
 
   tab = open_match(before)
@@ -123,7 +122,7 @@ test "a saved move that breaks a rule is skipped" {
     :play_on,
     :run(Run { child: :lina, dx: -1, dy: 0 }),
     :run(Run { child: :gus, dx: 3, dy: 0 }),
-    :run(Run { child: :jo, dx: 1, dy: 2 }),
+    jos_pass[0],
   ]
   tab = open_match(History { gluing: :plain, skill: none, moves })
   expect heading(tab) == "Reds: kick the ball" and tab.is_visible("4 kicks left")

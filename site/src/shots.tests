@@ -1,8 +1,8 @@
 // Which shots the page draws in gold and counts, before the attackers' last turn.
-import test_tabs { BrowserTab, css }
+import test_tabs { css }
+import ./situations { down_right, pass_to_gus_with_fern_on, pass_to_jo, up_right }
 import ./steps {
-  advice, caption, choose, down_right, expect_gold_lines, hover_square, pass_to_gus_with_fern_on,
-  run_to, start_with_friend, up_right,
+  advice, caption, choose, expect_gold_lines, hover_square, run_to, start_with_friend,
 }
 
 with test_tabs
@@ -32,16 +32,9 @@ test "the defenders aren't asked to close a decoy" {
   expect caption(tab) == "With Ravi here, Jo has no shot." and tab.count(css(".plane .shot")) == 0
 }
 
-// Jo gets the ball on (10, 3), with three kicks left, and the defenders are to move.
-fn pass_to_jo() -> BrowserTab {
-  tab = start_with_friend("Doughnut")
-  run_to(tab, "Jo", 10, 3)
-  choose(tab, "Kick left: to Jo")
-  tab
-}
-
 test "a run's words count the kicks that would then score" {
-  tab = pass_to_jo()
+  tab = start_with_friend("Doughnut")
+  pass_to_jo(tab)
   choose(tab, "Stand firm")
   expect tab.is_visible("3 kicks left")
   tab.click("Gus")
@@ -54,7 +47,8 @@ test "a run's words count the kicks that would then score" {
 }
 
 test "a run that blocks the only shot gets a warning, and then the words about a pass" {
-  tab = pass_to_jo()
+  tab = start_with_friend("Doughnut")
+  pass_to_jo(tab)
   run_to(tab, "Ravi", 0, 1)
   tab.click("Gus")
   hover_square(tab, 1, 5)

@@ -2,9 +2,10 @@
 import test_tabs { BrowserTab, becomes_true, css, wait }
 import ./rules/cup { start_of }
 import ./rules/line_up
+import ./situations { down_right, pass_to_jo, up_right }
 import ./steps {
-  advice, choose, down_right, expect_everyone_at, expect_gold_lines, heading, run_to, stands_on,
-  start_cup, start_with_friend, up_right,
+  advice, choose, expect_everyone_at, expect_gold_lines, heading, run_to, stands_on, start_cup,
+  start_with_friend,
 }
 
 with test_tabs
@@ -37,8 +38,7 @@ test "staying put goes straight to the kick, whether or not a child was picked, 
 
 test "a child with a clear shot can just take it" {
   tab = start_with_friend("Doughnut")
-  run_to(tab, "Jo", 10, 3)
-  choose(tab, "Kick left: to Jo")
+  pass_to_jo(tab)
   expect tab.texts(css(".controls button")) == ["Lina", "Pip", "Ravi", "Stand firm"]
   choose(tab, "Stand firm")
   expect advice(tab) == "Jo can score from here. Stay put, and kick along a gold line."

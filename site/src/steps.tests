@@ -114,44 +114,6 @@ pub fn advice(tab: BrowserTab) -> Text { tab.texts(css(".status-text p")).join("
 pub fn caption(tab: BrowserTab) -> Text { tab.texts(css(".caption p")).join("") }
 pub fn scores(tab: BrowserTab) -> List<Text> { tab.texts(css(".score b")) }
 
-// On the Klein bottle, Fern passes left over the seam to Jo, who can shoot back over two seams.
-pub fn give_jo_a_shot(tab: BrowserTab) {
-  run_to(tab, "Jo", 10, 3)
-  choose(tab, "Kick left: to Jo")
-  choose(tab, "Stand firm")
-  run_to(tab, "Gus", 3, 5)
-}
-
-pub fn score_with_jo(tab: BrowserTab) {
-  give_jo_a_shot(tab)
-  choose(tab, "Kick up right: goal!")
-}
-
-// On the Doughnut, Gus runs to and fro, while Fern kicks up and gets the ball back.
-pub fn take_spare_turns(tab: BrowserTab, turns: Int) {
-  for turn in 0..turns {
-    run_to(tab, "Gus", if turn % 2 == 0 { 3 } else { 2 }, 5)
-    choose(tab, "Kick up: to Fern")
-    choose(tab, "Stand firm")
-  }
-}
-
-// Gus has the ball on (1, 5), with two kicks left.
-pub fn pass_to_gus_with_fern_on(x: Int, y: Int) -> BrowserTab {
-  tab = start_with_friend("Doughnut")
-  run_to(tab, "Gus", 1, 5)
-  choose(tab, "Kick down: to Gus")
-  choose(tab, "Stand firm")
-  run_to(tab, "Fern", x, y)
-  choose(tab, "Kick up: to Gus")
-  choose(tab, "Stand firm")
-  tab
-}
-
-// These are Jo's two shots from (10, 3), on the Doughnut.
-pub const up_right = "M10.50 3.50L17.50 -3.50"
-pub const down_right = "M10.50 3.50L17.50 10.50"
-
 pub fn expect_gold_lines(tab: BrowserTab, paths: [Str]) {
   expect tab.count(css(".trail.shot")) == paths.size
   for path in paths {
