@@ -2,24 +2,12 @@
 import random { Rng }
 import ./chalk { passes_to_trace }
 import ./rules/field { Direction, Gluing, Square, height, width }
-import ./rules/helpers { cup_after, played, safe_moves, miss }
+import ./rules/helpers { cup_after, miss, play_at_random, played, safe_moves }
 import ./rules/pass { choices }
 import ./rules/threats { shots, line_toward }
 
-// Both teams run at random, and the attackers keep the ball until they have one kick left.
-fn play_to_last_turn(gluing: Gluing, edit rng: Rng) -> Game {
-  var game = Game(gluing)
-  while game.kicks_left() > 1 or game.phase != :running {
-    moves = safe_moves(game)
-    game = if moves.is_empty() { Game(gluing) } else { played(game, moves[rng.below(moves.size)]) }
-  }
-
-  game
-}
-
 test "the last turn's forecasts say what playing it does" (gluing: Gluing, seed: Int) {
-  var rng = random.new(seed)
-  game = play_to_last_turn(gluing, edit rng)
+  game = play_at_random(gluing, seed, safe_moves, now => now.is_last_turn()).game()
   kicker = game.position.holder.label
   var has_shot = false
   for run in game.position.runs(:red) {

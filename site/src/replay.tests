@@ -1,8 +1,7 @@
-import random
 import test_tabs { BrowserTab, becomes_true, css, wait }
 import ./rules/field { Point }
-import ./rules/game { Move }
-import ./rules/history { History }
+import ./rules/game { Game, Move }
+import ./rules/helpers { play_at_random, safe_moves }
 import ./rules/pass { choices }
 import ./situations { pass_to_jo, score_with_jo }
 import ./steps { choose, heading, open_match, run_to, start_with_friend }
@@ -46,26 +45,12 @@ test "a child who passed and then ran is on the true field once in the replay" {
   expect tab.attribute(css(".kick-mark"), "transform") == "translate(1.50 3.50)"
 }
 
-// Both teams run at random, and the attackers keep the ball until they score.
-fn random_goal(gluing: Gluing, seed: Int) -> History {
-  var rng = random.new(seed), so_far = History { gluing, skill: none }
-  loop {
-    game = so_far.game()
-    team = game.team_to_move() else return so_far
-    moves = if game.phase is :kicking(_) {
-      choices(game.position)
-        .filter(pass => pass.ending == :scored or (pass.is_on_target() and not game.is_last_turn()))
-        .map(pass => Move.kick(pass.direction))
-    } else {
-      game.position.runs(team).map(run => Move.run(run))
-    }
-
-    if moves.is_empty() {
-      so_far.moves.clear()
-    } else {
-      so_far.moves.push(moves[rng.below(moves.size)])
-    }
-  }
+// Any run will do, but a kick has to score or keep the attack going.
+fn moves_toward_goal(game: Game) -> List<Move> {
+  if game.phase is not :kicking(_) { return safe_moves(game) }
+  choices(game.position)
+    .filter(pass => pass.ending == :scored or (pass.is_on_target() and not game.is_last_turn()))
+    .map(pass => Move.kick(pass.direction))
 }
 
 // The points of the plane that a child is seen on, measured from the screen.
@@ -85,7 +70,7 @@ fn sightings(tab: BrowserTab, child: Child) -> List<Point> {
 test "during each pass, every child is on their own square of each field that it crosses" {
   set_time_limit(120s)
   gluing = each(Gluing.all)
-  saved = random_goal(gluing, each(0..2))
+  saved = play_at_random(gluing, each(0..2), moves_toward_goal, game => game.goals.size == 1)
   legs = unroll(saved.game().passes)
   tab = open_match(saved)
   tab.click(css(".goals button"))

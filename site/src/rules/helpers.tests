@@ -41,19 +41,30 @@ pub fn safe_moves(game: Game) -> List<Move> {
   game.position.runs(team).map(run => Move.run(run))
 }
 
-// The moves of an attack that uses all four kicks.
-pub fn long_attack(gluing: Gluing, seed: Int) -> History {
+// Plays the first attack of a First to 3 by moves that are drawn from `options`, and starts again
+// whenever there are none.
+pub fn play_at_random(
+  gluing: Gluing,
+  seed: Int,
+  options: fn(Game) -> List<Move>,
+  is_done: fn(Game) -> Bool,
+) -> History {
   var rng = random.new(seed), history = History { gluing, skill: none }
-  while history.game().phase != :attack_over {
-    moves = safe_moves(history.game())
+  loop {
+    game = history.game()
+    if is_done(game) { return history }
+    moves = options(game)
     if moves.is_empty() {
       history.moves.clear()
     } else {
       history.moves.push(moves[rng.below(moves.size)])
     }
   }
+}
 
-  history
+// The moves of an attack that uses all four kicks.
+pub fn long_attack(gluing: Gluing, seed: Int) -> History {
+  play_at_random(gluing, seed, safe_moves, game => game.phase == :attack_over)
 }
 
 // A slow model of a cup's three conditions, which just plays every run and kick.
