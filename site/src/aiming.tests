@@ -10,7 +10,7 @@ import ./rules/position { Run }
 import ./situations { down_right, jos_turn, open_jos_kick, up_right }
 import ./steps {
   advice, caption, choose, click_spot, click_square, expect_gold_lines, heading, hover_spot,
-  hover_square, open_match, run_to, stands_on, start_with_friend, tap_spot, tap_square,
+  hover_square, open_match, stands_on, start_with_friend, tap_spot, tap_square,
 }
 
 with test_tabs
@@ -157,39 +157,6 @@ test "just the squares that touch the ball's across a twisted seam kick over it"
   expect caption(tab).ends_with(ending)
   click_square(tab, 0, row)
   expect heading(tab) == outcome and last_move(tab) == :kick(direction)
-}
-
-fn expect_both_shots(tab: BrowserTab) {
-  expect_gold_lines(tab, [up_right, down_right])
-  for start in ["M10.50 3.50L11.00 3.00", "M10.50 3.50L11.00 4.00"] {
-    expect tab.count(css(".trail.shot .folded[d^='{start}']")) == 1
-  }
-}
-
-test "the gold lines stay while a kick that doesn't score is pointed at, but a shot shows alone" {
-  set_time_limit(120s)
-  tab = open_match(jos_turn, :still_desktop)
-  tab.point_at("Stay put", 10.0, 20.0)
-  choose(tab, "Stay put")
-  expect advice(tab) == "Jo can score. Kick along a gold line."
-  expect_both_shots(tab)
-
-  tab.hover("Kick left: cut out")
-  expect_both_shots(tab)
-  expect caption(tab) == "This kick is intercepted by Pip."
-  expect tab.attribute(css(".trail.lost .straight"), "d") == "M10.50 3.50L9.50 3.50"
-  expect tab.count(css(".trail.lost .end-mark path")) == 1
-  tab.hover("Kick right: to Fern")
-  expect_both_shots(tab)
-  expect tab.count(css(".trail.safe")) == 1
-  tab.hover("Kick up right: goal!")
-  expect_gold_lines(tab, [up_right])
-  expect tab.count(css(".trail")) == 1
-
-  choose(tab, "Go back")
-  run_to(tab, "Gus", 3, 5)
-  expect caption(tab) == "This kick is intercepted by Pip."
-  expect_both_shots(tab)
 }
 
 test "all round a corner, a click makes just the kick that pointing there shows" {

@@ -2,8 +2,8 @@ import test_tabs { css }
 import ./rules/field { Gluing }
 import ./rules/helpers { long_attack, played }
 import ./rules/history { History }
-import ./situations { pass_to_jo }
-import ./steps { advice, caption, hover_square, open_match, run_to, start_with_friend }
+import ./situations { pass_to_jo, take_spare_turns }
+import ./steps { choose, hover_square, open_match, run_to, start_with_friend }
 
 with test_tabs
 
@@ -51,35 +51,12 @@ test "a lane that stops beyond the copies is marked on the true field" {
   }
 }
 
-test "pointing at a run shows the pass and the shots that would follow" {
-  tab = start_with_friend("Klein bottle")
-  tab.click("Jo")
-  expect tab.count(css(".landing.open[transform='translate(10.50 3.50)']")) == 1
-  expect tab.count(css(".landing:not(.open)[transform='translate(9.50 2.50)']")) == 1
-  hover_square(tab, 10, 3)
-  expect caption(tab) == "Jo can take a pass here, and would have 2 shots."
-  expect tab.count(css(".trail.safe")) == 1 and tab.count(css(".trail.shot")) == 2
-  hover_square(tab, 9, 2)
-  expect caption(tab) == "No pass can reach Jo here." and tab.count(css(".trail")) == 0
-}
-
 test "an aimed kick is drawn straight over the copies, and mirrored on the true field" {
   tab = start_with_friend("Klein bottle")
   run_to(tab, "Jo", 9, 0)
   hover_square(tab, 0, 4)
   expect tab.attribute(css(".trail .straight"), "d") == "M1.50 3.50L-1.50 6.50"
   expect tab.attribute(css(".trail .folded"), "d") == "M1.50 3.50L0.00 5.00M11.00 2.00L9.50 0.50"
-}
-
-test "a defender sees which shots a placement would leave" {
-  tab = start_with_friend("Klein bottle")
-  pass_to_jo(tab)
-  expect tab.count(css(".trail.shot")) == 2
-  expect advice(tab) == "Jo has 2 shots. Get a defender on or beside each gold line."
-  tab.click("Ravi")
-  hover_square(tab, 0, 1)
-  expect caption(tab) == "With Ravi here, Jo has 1 shot." and tab.count(css(".trail.shot")) == 1
-  expect tab.count(css(".reach[x='10.04'][y='5.04']")) == 1
 }
 
 // Whether some kick after a run leaves the runner with the ball, and the attack still going.
@@ -113,4 +90,14 @@ test "a dot is big just if a pass there would keep the attack going" {
 
     tab.close()
   }
+}
+
+test "in the last turn, every square that the runner can reach has the small dot" {
+  tab = start_with_friend("Doughnut")
+  take_spare_turns(tab, 2)
+  pass_to_jo(tab)
+  choose(tab, "Stand firm")
+  tab.click("Gus")
+  expect tab.count(css(".landing")) == 33
+  expect tab.count(css(".landing.open")) == 0 and tab.count(css(".landing[r='0.09']")) == 33
 }

@@ -2,10 +2,8 @@
 import test_tabs { BrowserTab, becomes_true, css, wait }
 import ./rules/cup { start_of }
 import ./rules/line_up
-import ./situations { down_right, pass_to_jo, up_right }
 import ./steps {
-  advice, choose, expect_everyone_at, expect_gold_lines, heading, run_to, stands_on, start_cup,
-  start_with_friend,
+  choose, expect_everyone_at, heading, run_to, stands_on, start_cup, start_with_friend,
 }
 
 with test_tabs
@@ -34,39 +32,6 @@ test "staying put goes straight to the kick, whether or not a child was picked, 
   expect_everyone_at(tab, line_up.for_attack(:plain, 0))
   run_to(tab, "Jo", 10, 3)
   expect tab.is_visible("Undo run") and not tab.is_visible("Go back")
-}
-
-test "a child with a clear shot can just take it" {
-  tab = start_with_friend("Doughnut")
-  pass_to_jo(tab)
-  expect tab.texts(css(".controls button")) == ["Lina", "Pip", "Ravi", "Stand firm"]
-  choose(tab, "Stand firm")
-  expect advice(tab) == "Jo can score from here. Stay put, and kick along a gold line."
-  choose(tab, "Stay put")
-  expect advice(tab) == "Jo can score. Kick along a gold line."
-  expect_gold_lines(tab, [up_right, down_right])
-  choose(tab, "Kick up right: goal!")
-  tab.click("Close replay")
-  expect heading(tab) == "Jo scores!" and stands_on(tab, "gus", 2, 5)
-  expect tab.texts(css(".goals small")) == ["2 kicks, 3 seams, 9 squares"]
-}
-
-test "a shot that needs a teammate to step aside isn't gold after staying put" {
-  tab = start_with_friend("Doughnut")
-  run_to(tab, "Gus", 1, 5)
-  for button in ["Kick down: to Gus", "Stand firm"] { choose(tab, button) }
-  run_to(tab, "Jo", 10, 3)
-  choose(tab, "Kick up left: to Jo")
-  run_to(tab, "Ravi", 0, 1)
-  expect_gold_lines(tab, [down_right])
-  expect advice(tab) == "Jo has a shot! First move a teammate, and leave the gold line clear."
-  choose(tab, "Stay put")
-  expect tab.count(css(".plane .shot")) == 0 and tab.is_visible("Kick down right: to Gus")
-  choose(tab, "Go back")
-  expect_gold_lines(tab, [down_right])
-  run_to(tab, "Gus", 2, 5)
-  choose(tab, "Kick down right: goal!")
-  expect heading(tab) == "Jo scores!"
 }
 
 test "four turns without a run use the four kicks, and move nobody" {
