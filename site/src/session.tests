@@ -6,7 +6,7 @@ import ./rules/threats { shots }
 import ./situations { jos_pass, pass_to_jo }
 import ./steps {
   advice, choose, click_square, heading, open_match, open_page, run_to, scores, stage_of_match,
-  stands_on, start,
+  stands_on, start, start_with_friend,
 }
 
 with test_tabs
@@ -81,6 +81,15 @@ test "at every skill and on every gluing, one of the page's children closes two 
   expect tab.count(css(".plane .shot")) == 0
   starts = [("lina", 4, 3), ("pip", 8, 3), ("ravi", 9, 6)]
   expect starts.count(((child, x, y)) => stands_on(tab, child, x, y)) == 2
+}
+
+test "a ball that's still rolling doesn't land in the next match" {
+  tab = start_with_friend("Doughnut")
+  run_to(tab, "Gus", 3, 5)
+  tab.click("Kick up: to Fern")
+  tab.click("New match")
+  choose(tab, "Kick off")
+  expect heading(tab) == "Reds: move a child" and stands_on(tab, "gus", 2, 5)
 }
 
 test "a saved match that can't be read leaves the first screen" {
@@ -194,6 +203,16 @@ test "every kind of move outlasts a reload, however soon it comes" {
   expected.moves.push(move)
   expect tab.stored(:tab, "match") == json.encode(expected)
   expect heading(tab) == commentary.headline(expected.game())
+}
+
+test "staying put and going back each outlast a reload" {
+  tab = start_with_friend("Doughnut")
+  tab.click("Stay put")
+  tab.reload()
+  expect heading(tab) == "Reds: kick the ball" and tab.is_visible("4 kicks left")
+  tab.click("Go back")
+  tab.reload()
+  expect heading(tab) == "Reds: move a child" and tab.is_visible("4 kicks left")
 }
 
 test "two tabs that play by turns keep a match each" {

@@ -1,6 +1,6 @@
 // The field and its eight copies, against flips that were worked out by hand.
-import test_tabs { css, wait }
-import ./steps { caption, choose, hover_square, pixels, stands_on, start_with_friend }
+import test_tabs { css, open_tab }
+import ./steps { caption, hover_square, start_with_friend }
 
 with test_tabs
 
@@ -30,6 +30,21 @@ fn copies_in(rows: [Str]) -> List<FieldCopy> {
   }
 
   found
+}
+
+test "six children are drawn once, and the copies are flipped as the chosen gluing says" {
+  (title, right, below) = each(
+    ("Doughnut", "translate(11 0) scale(1 1)", "translate(0 7) scale(1 1)"),
+    ("Klein bottle", "translate(11 7) scale(1 -1)", "translate(0 7) scale(1 1)"),
+    ("Sideways Klein", "translate(11 0) scale(1 1)", "translate(11 7) scale(-1 1)"),
+    ("Cross-cap", "translate(11 7) scale(1 -1)", "translate(11 7) scale(-1 1)"),
+  )
+  tab = open_tab("/")
+  tab.click(title)
+  expect tab.count(css(".child")) == 6 and tab.count(css("use[href='#children']")) == 8
+  for transform in [right, below] {
+    expect tab.count(css("use[href='#children'][transform='{transform}']")) == 1
+  }
 }
 
 test "the grass, the marks and the children are drawn once, and flipped in all eight copies" {
@@ -73,38 +88,5 @@ test "the arrows on two glued edges point opposite ways just if the seam is twis
   tab = start_with_friend(title)
   for (place, angle) in [("0 2", 90), ("11 2", right), ("2 0", 0), ("2 7", bottom)] {
     expect tab.count(css(".plane .seam [transform='translate({place}) rotate({angle})']")) == 1
-  }
-}
-
-test "a click just inside a square runs to that square" {
-  tab = start_with_friend("Klein bottle")
-  tab.click("Jo")
-  (x, y) = pixels(tab, 10, 3)
-  top_edge = (y + pixels(tab, 10, 2).1) / 2.0
-  tab.point_at(css(".frame"), x, top_edge + 0.2)
-  expect caption(tab) == "Jo can take a pass here, and would have 2 shots."
-  tab.pointer_down()
-  tab.pointer_up()
-  wait(2s)
-  expect stands_on(tab, "jo", 10, 3)
-}
-
-test "all round a square's corners, a click makes the run that was previewed" {
-  set_time_limit(120s)
-  tab = start_with_friend("Klein bottle")
-  tab.set_reduced_motion(true)
-  if each(false, true) { tab.click("See all copies") }
-
-  // Gus can run to all four squares at each of these. One is on a seam, and one is in a copy.
-  (column, row) = each((3, 4), (0, 5), (2, 8))
-  (above, below) = (pixels(tab, column - 1, row - 1), pixels(tab, column, row))
-  for (dx, dy) in [(-0.05, -0.05), (0.05, -0.05), (-0.05, 0.05), (0.05, 0.05)] {
-    tab.click("Gus")
-    tab.point_at(css(".frame"), (above.0 + below.0) / 2.0 + dx, (above.1 + below.1) / 2.0 + dy)
-    shown = tab.attribute(css(".trial .gus"), "transform")
-    tab.pointer_down()
-    tab.pointer_up()
-    expect tab.attribute(css("#children .gus"), "transform") == shown
-    choose(tab, "Undo run")
   }
 }

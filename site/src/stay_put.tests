@@ -86,16 +86,6 @@ test "the page answers a pass that had no run, and its own turns have no button"
   })
 }
 
-test "staying put and going back each outlast a reload" {
-  tab = start_with_friend("Doughnut")
-  tab.click("Stay put")
-  tab.reload()
-  expect heading(tab) == "Reds: kick the ball" and tab.is_visible("4 kicks left")
-  tab.click("Go back")
-  tab.reload()
-  expect heading(tab) == "Reds: move a child" and tab.is_visible("4 kicks left")
-}
-
 test "where staying put would force a cup's goal, the button is disabled and a note says why" {
   note = "To keep the cup fair, this turn needs a run."
   tab = start_cup("Doughnut", "A friend", "22")
